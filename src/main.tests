@@ -1,0 +1,72 @@
+// These tests run the real server on a simulated network, disk and clock.
+import json
+import server/access_test { Customer }
+import server/request_search
+import server/scenarios { Reply, TestClient, anonymous, as_user, day, kill, start, wait }
+
+fn with_server(scene: fn()) { scenarios.run(main, scene) }
+
+fn sign_up(name: Str) -> TestClient {
+  as_user(name).with_login(anonymous().post("/join", "name={name}&password={name}+password", :form))
+}
+
+fn log_in(name: Str) -> TestClient {
+  as_user(name)
+    .with_login(anonymous().post("/login", "name={name}&password={name}+password", :form))
+}
+
+fn list_languages(client: TestClient, understands: List<Text>, volunteer: Bool = false) -> Reply {
+  body = json.object().put("understands", understands).put("volunteer", volunteer).finish()
+  client.put("/me/languages", body)
+}
+
+fn member(name: Str, understands: List<Text>, volunteer: Bool = false) -> TestClient {
+  client = sign_up(name)
+  expect list_languages(client, understands, volunteer).status() == 200
+  client
+}
+
+test "a member's languages are their own, and survive a crash" with scenarios {
+  with_server(() => {
+    ana = member("ana", ["quz", "es-pe"], volunteer: true)
+    beto = sign_up("beto")
+    kill()
+    start([])
+    expect ana.get("/me/languages").body == `{"understands":["quz","es-pe"],"volunteer":true}`
+    expect beto.get("/me/languages").body == `{"understands":[],"volunteer":false}`
+    expect anonymous().get("/me/languages").status() == 401
+  })
+}
+
+test "a list of languages has at most 20 well-formed tags" with scenarios {
+  with_server(() => {
+    ana = sign_up("ana")
+    expect list_languages(ana, ["Quechua"]).status() == 400
+    expect list_languages(ana, List.filled_by(21, i => "q{i}")).status() == 400
+    expect list_languages(ana, List.filled_by(20, i => "q{i}")).status() == 200
+  })
+}
+
+test "an old session needs the password to delete the account" with scenarios {
+  with_server(() => {
+    ana = sign_up("ana")
+    wait(day)
+    expect ana.delete("/me").status() == 403
+    expect ana.call("DELETE", "/me", `{"password":"ana password"}`).status() == 204
+  })
+}
+
+// The next two tests find each route by themselves, starting from the requests that this sends.
+fn set_up_customer(name: Str) -> Customer {
+  (owner, spare) = (member(name, ["quz", "ayr"], volunteer: true), log_in(name))
+  Customer { people: [owner], leavers: [(spare, spare.new_request("POST", "/logout", ""))] }
+}
+
+test "each route keeps members apart" with scenarios {
+  set_time_limit(5m)
+  access_test.run(with_server, set_up_customer)
+}
+
+test "no sequence of requests breaks a rule" (seed: request_search.Seed) with scenarios {
+  request_search.run(with_server, seed, set_up_customer)
+}
