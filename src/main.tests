@@ -26,6 +26,15 @@ fn member(name: Str, understands: List<Text>, volunteer: Bool = false) -> TestCl
   client
 }
 
+fn upload(client: TestClient, path: Str, audio: Str) -> Reply {
+  client.with_header("content-type", "audio/ogg").call_with_bytes("POST", path, audio)
+}
+
+// Shares a new tip, and returns its path.
+fn share(client: TestClient, variety: Str, audio: Str) -> Text {
+  "/tips/{upload(client, "/tips?variety={variety}", audio).text_at("tip")}"
+}
+
 test "a member's languages are their own, and survive a crash" with scenarios {
   with_server(() => {
     ana = member("ana", ["quz", "es-pe"], volunteer: true)
@@ -47,6 +56,44 @@ test "a list of languages has at most 20 well-formed tags" with scenarios {
   })
 }
 
+test "a shared tip survives a crash, and any member can play it" with scenarios {
+  with_server(() => {
+    (ana, beto) = (sign_up("ana"), sign_up("beto"))
+    shared = upload(ana, "/tips?variety=quz&title=Chu%C3%B1o", "dry them in June")
+    expect shared.status() == 201 and shared.text_at("title") == "Chuño"
+
+    kill()
+    start([])
+    expect beto.get("/tips/{shared.text_at("tip")}").json_at("recordings.0") == shared.body
+    played = beto.get(shared.text_at("audio"))
+    expect played.body == "dry them in June" and played.header("content-type") == "audio/ogg"
+    expect anonymous().get(shared.text_at("audio")).status() == 401
+  })
+}
+
+test "an upload needs a variety and some audio" with scenarios {
+  with_server(() => {
+    ana = sign_up("ana")
+    expect upload(ana, "/tips", "words").status() == 400
+    expect upload(ana, "/tips?variety=QUZ", "words").status() == 400
+    expect upload(ana, "/tips?variety=quz&title={"a".repeat(121)}", "words").status() == 400
+    expect upload(ana, "/tips?variety=quz", "").status() == 400
+    expect ana.post("/tips?variety=quz", "<script>", :text).status() == 415
+    expect upload(anonymous(), "/tips?variety=quz", "words").status() == 401
+  })
+}
+
+test "a tip or a recording that doesn't exist isn't found" with scenarios {
+  with_server(() => {
+    ana = sign_up("ana")
+    path = share(ana, "quz", "words")
+    expect ana.get("/tips/nothing").status() == 404
+    for number in ["1", "-1", "x"] {
+      expect ana.get("{path}/recordings/{number}/audio").status() == 404
+    }
+  })
+}
+
 test "an old session needs the password to delete the account" with scenarios {
   with_server(() => {
     ana = sign_up("ana")
@@ -59,12 +106,13 @@ test "an old session needs the password to delete the account" with scenarios {
 // The next two tests find each route by themselves, starting from the requests that this sends.
 fn set_up_customer(name: Str) -> Customer {
   (owner, spare) = (member(name, ["quz", "ayr"], volunteer: true), log_in(name))
+  _ = share(owner, "quz", "{name} speaks")
   Customer { people: [owner], leavers: [(spare, spare.new_request("POST", "/logout", ""))] }
 }
 
 test "each route keeps members apart" with scenarios {
   set_time_limit(5m)
-  access_test.run(with_server, set_up_customer)
+  access_test.run(with_server, set_up_customer, [:shared("/tips/*")])
 }
 
 test "no sequence of requests breaks a rule" (seed: request_search.Seed) with scenarios {

@@ -1,0 +1,69 @@
+// The routes that add recordings. Each takes the audio as its body.
+import error
+import server/attachments
+import server/http { Created, Reply, Request, Response, SignedIn }
+import server/rules
+import server/saved_state { Tx }
+import server/verbs { Verbs }
+import ./profile { Variety }
+import ./state { database, State }
+import ./tip { Tip, Title, Upload, VoiceNote }
+import ./views
+
+const max_audio_bytes = 32 << 20
+
+pub fn add_routes(edit router: http.Router<Text>) {
+  router.with(http.Options { max_body: max_audio_bytes, stream_body: true }, group => {
+    group.write_stream("POST /tips", share)
+  })
+}
+
+data Details is http.Query { variety: Variety, title: Title = "" }
+
+fn share(caller: SignedIn<Text>, edit out: http.Stream, request: Request, details: Details) {
+  media_type = audio_type(request)
+  attachments.receive(
+    request,
+    rules.caller(caller),
+    database.upload_folder(),
+    max_audio_bytes,
+    edit out,
+    database,
+    (_, tx) => tx.user_id,
+    (state, tx, file) => {
+      id = tx.new_id()
+      state.tips.insert(id, Tip(upload_of(tx, details, media_type, file)))
+      created(state, id, 0)
+    },
+  )
+}
+
+fn audio_type(request: Request) -> Text {
+  if request.media_type() is some(stated) and is_audio_type(stated) { return stated }
+  fail error.new(415, "Content-Type must be an audio type, such as audio/ogg", code: "not_audio")
+}
+
+// The type is sent on to listeners, so it has to be one that a browser only plays.
+fn is_audio_type(media_type: Str) -> Bool {
+  subtype = media_type.strip_prefix("audio/") else return false
+  1 <= subtype.size <= 127 and subtype.bytes.all(byte => byte is 'a'..='z' | '0'..='9' | '-' | '.')
+}
+
+expect ["audio/ogg", "audio/3gpp", "audio/x-m4a"].all(name => is_audio_type(name))
+
+expect not ["audio/", "text/html", "audio/x+xml", "audio/a,text/html"].any(
+  name => is_audio_type(name)
+)
+
+fn upload_of(tx: Tx, details: Details, media_type: Str, file: attachments.File) -> Upload {
+  if file.blob.size == 0 {
+    fail error.bad_request("the recording is empty", code: "empty_audio")
+  }
+
+  note = VoiceNote { file, media_type, title: details.title }
+  Upload { by: tx.user_id, variety: details.variety, made: tx.now, note }
+}
+
+fn created(state: State, id: Str, number: Int) -> Response {
+  Created(views.recording(id, number, state.recording(id, number))).respond()
+}

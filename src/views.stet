@@ -1,0 +1,35 @@
+// What clients are shown of tips and recordings.
+import json { Json }
+import ./tip { Recording, Tip }
+
+pub data RecordingView {
+  tip: Text,
+  number: Int,
+  variety: Text,
+  title: Text,
+  recorded_by: Text,
+  recorded_at: Moment,
+  audio: Text,
+}
+
+pub RecordingView is Json { writes_null = true }
+
+pub fn recording(tip_id: Str, number: Int, shown: Recording) -> RecordingView {
+  RecordingView {
+    tip: tip_id,
+    number,
+    variety: shown.variety,
+    title: shown.note.title,
+    recorded_by: shown.by,
+    recorded_at: shown.made,
+    audio: "/tips/{tip_id}/recordings/{number}/audio",
+  }
+}
+
+pub data TipView { id: Text, recordings: List<RecordingView> }
+pub TipView is Json
+
+pub fn whole_tip(id: Str, shown: Tip) -> TipView {
+  all = shown.recordings
+  TipView { id, recordings: List.filled_by(all.size, number => recording(id, number, all[number])) }
+}
