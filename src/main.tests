@@ -1,5 +1,6 @@
 // These tests run the real server on a simulated network, disk and clock.
 import json
+import tasks
 import server/access_test { Customer }
 import server/request_search
 import server/scenarios { Reply, TestClient, anonymous, as_user, day, kill, start, wait }
@@ -33,6 +34,16 @@ fn upload(client: TestClient, path: Str, audio: Str) -> Reply {
 // Shares a new tip, and returns its path.
 fn share(client: TestClient, variety: Str, audio: Str) -> Text {
   "/tips/{upload(client, "/tips?variety={variety}", audio).text_at("tip")}"
+}
+
+fn retell(
+  client: TestClient,
+  path: Str,
+  source: Int,
+  variety: Str,
+  audio: Str = "retold",
+) -> Reply {
+  upload(client, "{path}/recordings/{source}/retellings?variety={variety}", audio)
 }
 
 test "a member's languages are their own, and survive a crash" with scenarios {
@@ -94,6 +105,36 @@ test "a tip or a recording that doesn't exist isn't found" with scenarios {
   })
 }
 
+test "a retelling names its source, and is one step further from the original" with scenarios {
+  with_server(() => {
+    (ana, beto) = (sign_up("ana"), sign_up("beto"))
+    path = share(ana, "quz", "in Quechua")
+    spanish = retell(beto, path, 0, "es", "in Spanish")
+    aymara = retell(beto, path, spanish.int_at("number"), "ayr", "in Aymara")
+    expect spanish.status() == 201 and spanish.int_at("retellings") == 1
+    expect aymara.int_at("source") == 1 and aymara.int_at("retellings") == 2
+    expect ana.get(aymara.text_at("audio")).body == "in Aymara"
+
+    expect retell(beto, path, 3, "es").status() == 404
+    expect retell(beto, "/tips/nothing", 0, "es").status() == 404
+    expect ana.get(path).int_at("recordings.size") == 3
+  })
+}
+
+test "retellings that are uploaded at the same time are all kept" with scenarios {
+  with_server(() => {
+    members = [sign_up("ana"), sign_up("beto"), sign_up("celia")]
+    path = share(members[0], "quz", "words")
+    replies = simulate(
+      only: [],
+      () => tasks.map_index(3, i => retell(members[i], path, 0, "es", "voice {i}")),
+    )
+    for i, reply in replies {
+      expect members[0].get(reply.text_at("audio")).body == "voice {i}"
+    }
+  })
+}
+
 test "an old session needs the password to delete the account" with scenarios {
   with_server(() => {
     ana = sign_up("ana")
@@ -106,7 +147,8 @@ test "an old session needs the password to delete the account" with scenarios {
 // The next two tests find each route by themselves, starting from the requests that this sends.
 fn set_up_customer(name: Str) -> Customer {
   (owner, spare) = (member(name, ["quz", "ayr"], volunteer: true), log_in(name))
-  _ = share(owner, "quz", "{name} speaks")
+  path = share(owner, "quz", "{name} speaks")
+  expect retell(owner, path, 0, "es").status() == 201
   Customer { people: [owner], leavers: [(spare, spare.new_request("POST", "/logout", ""))] }
 }
 

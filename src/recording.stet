@@ -7,7 +7,7 @@ import server/saved_state { Tx }
 import server/verbs { Verbs }
 import ./profile { Variety }
 import ./state { database, State }
-import ./tip { Tip, Title, Upload, VoiceNote }
+import ./tip { Refusal, Tip, Title, Upload, VoiceNote }
 import ./views
 
 const max_audio_bytes = 32 << 20
@@ -15,12 +15,60 @@ const max_audio_bytes = 32 << 20
 pub fn add_routes(edit router: http.Router<Text>) {
   router.with(http.Options { max_body: max_audio_bytes, stream_body: true }, group => {
     group.write_stream("POST /tips", share)
+    group.write_stream("POST /tips/:id/recordings/:number/retellings", retell)
   })
 }
 
 data Details is http.Query { variety: Variety, title: Title = "" }
 
 fn share(caller: SignedIn<Text>, edit out: http.Stream, request: Request, details: Details) {
+  receive(
+    caller,
+    edit out,
+    request,
+    details,
+    (_, _) => none,
+    (state, tx, upload) => {
+      id = tx.new_id()
+      state.tips.insert(id, Tip(upload))
+      created(state, id, 0)
+    },
+  )
+}
+
+fn retell(
+  caller: SignedIn<Text>,
+  edit out: http.Stream,
+  request: Request,
+  id: Str,
+  number: Int,
+  details: Details,
+) {
+  receive(
+    caller,
+    edit out,
+    request,
+    details,
+    (state, member) => state.tip(id).refusal_to_retell(number, member),
+    (state, _, upload) => {
+      var retold = state.tip(id)
+      added = retold.retell(number, upload) catch reason { fail views.refusal(reason) }
+      state.tips.put(id, retold)
+      created(state, id, added)
+    },
+  )
+}
+
+// Stores the request's audio, and passes it to `save`. `refusal_for` is asked before the audio is
+// read, so that nobody spends a slow connection on an upload that will be refused.
+inline fn receive(
+  caller: SignedIn<Text>,
+  edit out: http.Stream,
+  request: Request,
+  details: Details,
+  refusal_for: pure fn(State, Str) -> Refusal? fails error.Error,
+  save: saved_state.EditWith<State, Upload, Response>,
+) {
   media_type = audio_type(request)
   attachments.receive(
     request,
@@ -29,12 +77,11 @@ fn share(caller: SignedIn<Text>, edit out: http.Stream, request: Request, detail
     max_audio_bytes,
     edit out,
     database,
-    (_, tx) => tx.user_id,
-    (state, tx, file) => {
-      id = tx.new_id()
-      state.tips.insert(id, Tip(upload_of(tx, details, media_type, file)))
-      created(state, id, 0)
+    (state, tx) => {
+      if refusal_for(state, tx.user_id) is some(reason) { fail views.refusal(reason) }
+      tx.user_id  // The audio counts against their quota.
     },
+    (state, tx, file) => save(edit state, edit tx, upload_of(tx, details, media_type, file)),
   )
 }
 

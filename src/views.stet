@@ -1,12 +1,15 @@
-// What clients are shown of tips and recordings.
+// What clients are shown of tips, recordings and refusals.
+import error
 import json { Json }
-import ./tip { Recording, Tip }
+import ./tip { Recording, Refusal, Tip }
 
 pub data RecordingView {
   tip: Text,
   number: Int,
   variety: Text,
   title: Text,
+  source: Int?,
+  retellings: Int,
   recorded_by: Text,
   recorded_at: Moment,
   audio: Text,
@@ -20,6 +23,8 @@ pub fn recording(tip_id: Str, number: Int, shown: Recording) -> RecordingView {
     number,
     variety: shown.variety,
     title: shown.note.title,
+    source: shown.source,
+    retellings: shown.retellings,
     recorded_by: shown.by,
     recorded_at: shown.made,
     audio: "/tips/{tip_id}/recordings/{number}/audio",
@@ -32,4 +37,11 @@ pub TipView is Json
 pub fn whole_tip(id: Str, shown: Tip) -> TipView {
   all = shown.recordings
   TipView { id, recordings: List.filled_by(all.size, number => recording(id, number, all[number])) }
+}
+
+pub fn refusal(reason: Refusal) -> error.Error {
+  match reason {
+    :no_such_recording => error.not_found()
+    :full => error.conflict("this tip has no room for another of your recordings", code: "tip_full")
+  }
 }

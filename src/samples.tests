@@ -1,0 +1,9 @@
+// Values that several files' tests build.
+import server/attachments { fake_file }
+import ./profile { Variety }
+import ./tip { Upload, VoiceNote }
+
+pub fn spoken(by: Str, variety: Variety) -> Upload {
+  note = VoiceNote { file: fake_file("{by} in {variety}"), media_type: "audio/ogg", title: "" }
+  Upload { by, variety, made: Moment.epoch(), note }
+}
