@@ -46,6 +46,24 @@ fn retell(
   upload(client, "{path}/recordings/{source}/retellings?variety={variety}", audio)
 }
 
+fn correct(
+  client: TestClient,
+  path: Str,
+  number: Int,
+  variety: Str,
+  audio: Str = "corrected",
+) -> Reply {
+  upload(client, "{path}/recordings/{number}/correction?variety={variety}", audio)
+}
+
+// The numbers of a tip's outdated recordings.
+fn outdated(client: TestClient, path: Str) -> List<Int> {
+  shown = client.get(path)
+  List
+    .filled_by(shown.int_at("recordings.size"), number => number)
+    .filter(number => shown.json_at("recordings.{number}.outdated") == "true")
+}
+
 test "a member's languages are their own, and survive a crash" with scenarios {
   with_server(() => {
     ana = member("ana", ["quz", "es-pe"], volunteer: true)
@@ -135,6 +153,74 @@ test "retellings that are uploaded at the same time are all kept" with scenarios
   })
 }
 
+test "a correction outdates the old recording and every retelling descended from it"
+    with scenarios {
+  with_server(() => {
+    (ana, beto) = (sign_up("ana"), sign_up("beto"))
+    path = share(ana, "quz", "plant in August")
+    for source in [0, 1, 0] { expect retell(beto, path, source, "es").status() == 201 }
+    expect correct(beto, path, 0, "quz").status() == 403
+    expect outdated(ana, path) == []
+
+    correction = correct(ana, path, 0, "quz", "plant in October")
+    expect correction.status() == 201 and correction.int_at("retellings") == 0
+    expect outdated(ana, path) == [0, 1, 2, 3]
+    expect beto.get(correction.text_at("audio")).body == "plant in October"
+
+    expect beto.get("{path}/recordings/2/audio").status() == 410
+    expect beto.get("{path}/recordings/0/audio?even_if_outdated=true").body == "plant in August"
+    expect retell(beto, path, 2, "ayr").status() == 409
+    expect correct(ana, path, 0, "quz").status() == 409
+    expect retell(beto, path, 4, "es").int_at("retellings") == 1
+  })
+}
+
+test "a volunteer's correction of a retelling outdates only that branch" with scenarios {
+  with_server(() => {
+    (ana, beto) = (sign_up("ana"), sign_up("beto"))
+    path = share(ana, "quz", "words")
+    for source in [0, 0, 1] { expect retell(beto, path, source, "es").status() == 201 }
+    correction = correct(beto, path, 1, "es")
+    expect correction.int_at("source") == 0 and correction.int_at("retellings") == 1
+    expect outdated(ana, path) == [1, 3]
+  })
+}
+
+test "a retelling that races a correction is outdated or refused, and one correction wins"
+    with scenarios {
+  with_server(() => {
+    (ana, beto) = (sign_up("ana"), sign_up("beto"))
+    path = share(ana, "quz", "words")
+    replies = simulate(only: [], () => tasks.map_index(3, i => {
+      if i == 0 { retell(beto, path, 0, "es") } else { correct(ana, path, 0, "quz") }
+    }))
+
+    expect replies[1..].map(reply => reply.status()).sorted() == [201, 409]
+    if replies[0].status() == 201 {
+      expect outdated(ana, path) == [0, 1]
+    } else {
+      expect replies[0].status() == 409 and outdated(ana, path) == [0]
+    }
+  })
+}
+
+test "a slow upload is refused if its source is corrected before it ends" with scenarios {
+  with_server(() => {
+    (ana, beto) = (sign_up("ana"), sign_up("beto"))
+    path = share(ana, "quz", "words")
+    statuses = tasks.map_index(2, i => {
+      if i == 0 {
+        return retell(beto.with_slow_body(20s), path, 0, "es", "slow ".repeat(100)).status()
+      }
+
+      wait(5s)
+      correct(ana, path, 0, "quz").status()
+    })
+
+    expect statuses == [409, 201]
+  })
+}
+
 test "an old session needs the password to delete the account" with scenarios {
   with_server(() => {
     ana = sign_up("ana")
@@ -149,6 +235,7 @@ fn set_up_customer(name: Str) -> Customer {
   (owner, spare) = (member(name, ["quz", "ayr"], volunteer: true), log_in(name))
   path = share(owner, "quz", "{name} speaks")
   expect retell(owner, path, 0, "es").status() == 201
+  expect correct(owner, path, 1, "es").status() == 201
   Customer { people: [owner], leavers: [(spare, spare.new_request("POST", "/logout", ""))] }
 }
 

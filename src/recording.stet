@@ -16,6 +16,7 @@ pub fn add_routes(edit router: http.Router<Text>) {
   router.with(http.Options { max_body: max_audio_bytes, stream_body: true }, group => {
     group.write_stream("POST /tips", share)
     group.write_stream("POST /tips/:id/recordings/:number/retellings", retell)
+    group.write_stream("POST /tips/:id/recordings/:number/correction", correct)
   })
 }
 
@@ -54,6 +55,29 @@ fn retell(
       var retold = state.tip(id)
       added = retold.retell(number, upload) catch reason { fail views.refusal(reason) }
       state.tips.put(id, retold)
+      created(state, id, added)
+    },
+  )
+}
+
+fn correct(
+  caller: SignedIn<Text>,
+  edit out: http.Stream,
+  request: Request,
+  id: Str,
+  number: Int,
+  details: Details,
+) {
+  receive(
+    caller,
+    edit out,
+    request,
+    details,
+    (state, member) => state.tip(id).refusal_to_correct(number, member),
+    (state, _, upload) => {
+      var corrected = state.tip(id)
+      added = corrected.correct(number, upload) catch reason { fail views.refusal(reason) }
+      state.tips.put(id, corrected)
       created(state, id, added)
     },
   )

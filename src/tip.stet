@@ -15,8 +15,9 @@ pub data Recording {
   variety: Variety,
   made: Moment,
   note: VoiceNote,
-  source: Size?,     // The number of the recording that it was made from. An original has none.
+  source: Size?,  // The number of the recording that it was made from. An original has none.
   retellings: Size,  // How many steps it is from an original.
+  is_outdated: Bool = false,  // It was corrected, or descends from a recording that was.
 }
 
 // A recording's number is its position here.
@@ -29,12 +30,22 @@ pub type Tip { pub readonly recordings: List<Recording> }
       some(source) => source < number and recording.retellings == @recordings[source].retellings + 1
     }
   }
+  // A retelling of an outdated recording is outdated too.
+  claim every recording in @recordings {
+    if recording.source is some(source) and @recordings[source].is_outdated {
+      recording.is_outdated
+    }
+  }
+  // Exactly one original is current.
+  claim @recordings.count(each => each.source is none and not each.is_outdated) == 1
 
 pub Tip is store.Row, Equal
 
-pub type Refusal = no_such_recording | full
+pub type Refusal = no_such_recording | not_yours | outdated | full
 
-// A tip is saved as one row, so its size is limited. One member can't use up the room.
+// A tip is saved as one row, so its size is limited. One member can't use up the room, and
+// retellings can't take the room that the speaker has for corrections.
+const max_originals = 100
 const max_retellings = 1_000
 const max_retellings_per_member = 100
 
@@ -49,6 +60,7 @@ spec fn holds(recording: Recording, upload: Upload, source: Size?) -> Bool {
     and recording.variety == upload.variety
     and recording.note == upload.note
     and recording.source == source
+    and not recording.is_outdated
 }
 
 fn Upload.as_recording(self, source: Size?, retellings: Size) -> Recording {
@@ -56,7 +68,8 @@ fn Upload.as_recording(self, source: Size?, retellings: Size) -> Recording {
 }
 
 pub fn Tip.refusal_to_retell(self, source: Int, member: Str) -> Refusal? {
-  if @recordings.get(source) is none { return :no_such_recording }
+  recording = @recordings.get(source) else return :no_such_recording
+  if recording.is_outdated { return :outdated }
   if not @has_room_for_retelling(member) { return :full }
   none
 }
@@ -81,4 +94,92 @@ pub fn Tip.retell(edit self, source: Int, upload: Upload) -> Size {
   if @refusal_to_retell(source, upload.by) is some(refusal) { fail refusal }
   @recordings.push(upload.as_recording(Size(source), @recordings[source].retellings + 1))
   @recordings.size - 1
+}
+
+pub fn Tip.refusal_to_correct(self, number: Int, member: Str) -> Refusal? {
+  recording = @recordings.get(number) else return :no_such_recording
+  if recording.by != member { return :not_yours }
+  if recording.is_outdated { return :outdated }
+
+  has_room = if recording.source is none {
+    @recordings.count(each => each.source is none) < max_originals
+  } else {
+    @has_room_for_retelling(member)
+  }
+
+  if has_room { none } else { :full }
+}
+
+// Adds a recording that takes the place of `number` in its chain, and returns the new one's number.
+pub fn Tip.correct(edit self, number: Int, upload: Upload) -> Size {
+  spec before = old @recordings
+  claim fails == ((old self).refusal_to_correct(number, upload.by) is not none)
+  claim if fails { identical(self, old self) }
+  claim if succeeds {
+    before[number].by == upload.by
+      and result == before.size
+      and @recordings.size == result + 1
+      and holds(@recordings[result], upload, before[number].source)
+  }
+
+  // The old recording and all of its descendants are marked, and nothing else changes.
+  claim if succeeds {
+    every at in 0..before.size {
+      identical(@recordings[at], after_correction(before, at, number))
+    }
+  }
+
+  if @refusal_to_correct(number, upload.by) is some(refusal) { fail refusal }
+  replacement = upload.as_recording(@recordings[number].source, @recordings[number].retellings)
+  mark_outdated(edit @recordings, number)
+  @recordings.push(replacement)
+  @recordings.size - 1
+}
+
+// Whether the recording `number` is `ancestor`, or was retold from it in any number of steps.
+spec fn descends_from(recordings: [Recording], number: Int, ancestor: Int) -> Bool {
+  claim if result { ancestor <= number }
+  decreases max(number, 0)
+
+  if number == ancestor { return true }
+  recordings.get(number)?.source is some(source)
+    and source < number
+    and descends_from(recordings, source, ancestor)
+}
+
+spec fn after_correction(recordings: [Recording], number: Int, corrected: Int) -> Recording {
+  recording = recordings[number]
+  Recording {
+    ..recording,
+    is_outdated: recording.is_outdated or descends_from(recordings, number, corrected),
+  }
+}
+
+// A source comes before its retellings, so one pass reaches every descendant.
+fn mark_outdated(edit recordings: List<Recording>, corrected: Int) {
+  proved require every number, recording in recordings {
+    if recording.source is some(source) {
+      source < number and if recordings[source].is_outdated { recording.is_outdated }
+    }
+  }
+
+  spec before = old recordings
+  claim recordings.size == before.size
+  claim every at in 0..before.size {
+    identical(recordings[at], after_correction(before, at, corrected))
+  }
+
+  for number in 0..recordings.size {
+    invariant recordings.size == before.size
+    invariant every at in 0..number {
+      identical(recordings[at], after_correction(before, at, corrected))
+    }
+
+    invariant every at in number..before.size { identical(recordings[at], before[at]) }
+
+    if number == corrected
+        or (recordings[number].source is some(source) and recordings[source].is_outdated) {
+      recordings[number].is_outdated = true
+    }
+  }
 }

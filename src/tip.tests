@@ -1,6 +1,6 @@
 import ./samples { spoken }
 
-test "a tip holds 1,000 retellings, and 100 from one member" {
+test "a tip holds 1,000 retellings, 100 from one member, and can then still be corrected" {
   var tip = Tip(spoken("ana", "quz"))
   for member in 0..10 {
     for _ in 0..100 {
@@ -12,4 +12,13 @@ test "a tip holds 1,000 retellings, and 100 from one member" {
 
   expect tip.recordings[1_000].retellings == 1_000
   expect tip.retell(0, spoken("beto", "es")) fails :full
+  expect tip.correct(1, spoken("member 0", "es")) fails :full
+  expect tip.correct(0, spoken("ana", "quz")) == 1_001
+  expect tip.recordings.count(each => each.is_outdated) == 1_001
+}
+
+test "a speaker can correct a tip 99 times" {
+  var tip = Tip(spoken("ana", "quz"))
+  for number in 0..99 { _ = tip.correct(number, spoken("ana", "quz")) }
+  expect tip.correct(99, spoken("ana", "quz")) fails :full
 }

@@ -10,6 +10,7 @@ pub data RecordingView {
   title: Text,
   source: Int?,
   retellings: Int,
+  outdated: Bool,
   recorded_by: Text,
   recorded_at: Moment,
   audio: Text,
@@ -25,6 +26,7 @@ pub fn recording(tip_id: Str, number: Int, shown: Recording) -> RecordingView {
     title: shown.note.title,
     source: shown.source,
     retellings: shown.retellings,
+    outdated: shown.is_outdated,
     recorded_by: shown.by,
     recorded_at: shown.made,
     audio: "/tips/{tip_id}/recordings/{number}/audio",
@@ -42,6 +44,9 @@ pub fn whole_tip(id: Str, shown: Tip) -> TipView {
 pub fn refusal(reason: Refusal) -> error.Error {
   match reason {
     :no_such_recording => error.not_found()
+    :not_yours =>
+      error.forbidden("only the member who made a recording can change it", code: "not_yours")
+    :outdated => error.conflict("that recording is outdated by a correction", code: "outdated")
     :full => error.conflict("this tip has no room for another of your recordings", code: "tip_full")
   }
 }
