@@ -221,6 +221,45 @@ test "a slow upload is refused if its source is corrected before it ends" with s
   })
 }
 
+test "a listener is served the closest retelling, until a correction outdates it" with scenarios {
+  with_server(() => {
+    (ana, beto, celia) = (sign_up("ana"), sign_up("beto"), member("celia", ["ayr"]))
+    path = share(ana, "quz", "words")
+    expect celia.get("{path}/closest").text_at("error") == "not_retold"
+
+    _ = retell(beto, path, 0, "es")
+    _ = retell(beto, path, 1, "ayr", "by way of Spanish")
+    expect celia.get("{path}/closest").int_at("retellings") == 2
+    _ = retell(beto, path, 0, "ayr", "straight from Quechua")
+    expect celia.get("{path}/closest/audio").body == "straight from Quechua"
+
+    _ = correct(ana, path, 0, "quz")
+    expect celia.get("{path}/closest").text_at("error") == "outdated"
+    expect celia.get("{path}/closest/audio").status() == 404
+    _ = retell(beto, path, 4, "ayr", "retold again")
+    expect celia.get("{path}/closest/audio").body == "retold again"
+  })
+}
+
+test "tips are listed newest first, in pages, each with the caller's closest recording"
+    with scenarios {
+  with_server(() => {
+    (ana, celia) = (sign_up("ana"), member("celia", ["ayr"]))
+    older = share(ana, "quz", "first")
+    newer = share(ana, "quz", "second")
+    _ = correct(ana, older, 0, "quz")
+    _ = retell(ana, older, 1, "ayr")
+
+    first = celia.get("/tips?limit=1")
+    expect "/tips/{first.text_at("tips.0.id")}" == newer
+      and first.json_at("tips.0.closest") == "null"
+    second = celia.get("/tips?limit=1&from={first.text_at("next")}")
+    expect second.int_at("tips.0.original.number") == 1
+      and second.int_at("tips.0.closest.number") == 2
+    expect second.json_at("next") == "null"
+  })
+}
+
 test "an old session needs the password to delete the account" with scenarios {
   with_server(() => {
     ana = sign_up("ana")

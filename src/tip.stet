@@ -67,6 +67,14 @@ fn Upload.as_recording(self, source: Size?, retellings: Size) -> Recording {
   Recording { by: @by, variety: @variety, made: @made, note: @note, source, retellings }
 }
 
+// The number of the speaker's latest recording of the tip.
+pub fn Tip.original(self) -> Size {
+  claim @recordings[result].source is none and not @recordings[result].is_outdated
+
+  @recordings.find_where(each => each.source is none and not each.is_outdated)
+    else panic("a tip has a current original")
+}
+
 pub fn Tip.refusal_to_retell(self, source: Int, member: Str) -> Refusal? {
   recording = @recordings.get(source) else return :no_such_recording
   if recording.is_outdated { return :outdated }

@@ -1,6 +1,8 @@
 // What clients are shown of tips, recordings and refusals.
 import error
 import json { Json }
+import ./closest { closest }
+import ./profile { Variety }
 import ./tip { Recording, Refusal, Tip }
 
 pub data RecordingView {
@@ -39,6 +41,23 @@ pub TipView is Json
 pub fn whole_tip(id: Str, shown: Tip) -> TipView {
   all = shown.recordings
   TipView { id, recordings: List.filled_by(all.size, number => recording(id, number, all[number])) }
+}
+
+pub fn closest_recording(id: Str, shown: Tip, understands: [Variety]) -> RecordingView? {
+  number = try closest(shown, understands)
+  recording(id, number, shown.recordings[number])
+}
+
+pub data TipSummary { id: Text, original: RecordingView, closest: RecordingView? }
+pub TipSummary is Json { writes_null = true }
+
+pub fn summary(id: Str, shown: Tip, understands: [Variety]) -> TipSummary {
+  original = shown.original()
+  TipSummary {
+    id,
+    original: recording(id, original, shown.recordings[original]),
+    closest: closest_recording(id, shown, understands),
+  }
 }
 
 pub fn refusal(reason: Refusal) -> error.Error {
