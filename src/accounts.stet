@@ -19,7 +19,11 @@ pub fn add_routes(edit router: http.Router<Text>) {
     group.write("DELETE /me", leave)
   })
 
-  members.on_removed(edit router, database, State.remove_member)
+  // A member may have too many recordings to withdraw in one change, so this works in batches.
+  database.background(
+    edit router,
+    operator => members.clean_up_removed(operator, database, State.remove_member),
+  )
 }
 
 // server/members limits the rate of these two itself.

@@ -15,7 +15,7 @@ pub fn closest(tip: Tip, understands: [Variety]) -> Size? {
 
   var best: Size? = none
   for number, recording in tip.recordings {
-    if recording.is_outdated or not understands.has(recording.variety) { continue }
+    if not recording.is_playable() or not understands.has(recording.variety) { continue }
     if best is some(leader) and not is_closer(recording, tip.recordings[leader], understands) {
       continue
     }
@@ -27,7 +27,7 @@ pub fn closest(tip: Tip, understands: [Variety]) -> Size? {
 }
 
 pub spec fn can_follow(understands: [Variety], recording: Recording) -> Bool {
-  understands.has(recording.variety) and not recording.is_outdated
+  understands.has(recording.variety) and not recording.is_outdated and recording.note is not none
 }
 
 fn is_closer(one: Recording, other: Recording, understands: [Variety]) -> Bool {

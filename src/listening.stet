@@ -84,6 +84,6 @@ fn play(
 }
 
 fn send_audio(request: Request, recording: Recording, edit out: http.Stream) {
-  note = recording.note
+  note = recording.note else fail error.new(410, "that recording was withdrawn", code: "withdrawn")
   attachments.show(request, database.upload_folder(), note.file, note.media_type, edit out)
 }

@@ -260,6 +260,45 @@ test "tips are listed newest first, in pages, each with the caller's closest rec
   })
 }
 
+test "a withdrawn recording can't be heard, but its retellings can, and it can still be corrected"
+    with scenarios {
+  with_server(() => {
+    (ana, beto) = (sign_up("ana"), member("beto", ["quz", "es"]))
+    path = share(ana, "quz", "words")
+    _ = retell(beto, path, 0, "es", "in Spanish")
+    expect beto.delete("{path}/recordings/0").status() == 403
+    expect ana.delete("{path}/recordings/2").status() == 404
+    expect ana.delete("{path}/recordings/0").status() == 204
+
+    expect beto.get("{path}/recordings/0/audio?even_if_outdated=true").status() == 410
+    expect beto.get(path).json_at("recordings.0.audio") == "null"
+    expect beto.get("{path}/closest/audio").body == "in Spanish"
+    expect retell(beto, path, 0, "ayr").text_at("error") == "withdrawn"
+
+    expect correct(ana, path, 0, "quz").status() == 201
+    expect outdated(ana, path) == [0, 1]
+  })
+}
+
+test "when a member leaves, their voice goes, and so does each tip that nobody retold"
+    with scenarios {
+  with_server(() => {
+    (ana, beto) = (sign_up("ana"), member("beto", ["quz", "es"]))
+    paths = List.filled_by(45, i => share(ana, "quz", "tip {i}"))
+    _ = retell(ana, paths[44], 0, "quy")
+    _ = retell(beto, paths[44], 0, "es", "in Spanish")
+    expect ana.delete("/me").status() == 204
+
+    wait(1m)
+    expect beto.get("/tips").int_at("tips.size") == 1
+    for number in 0..2 {
+      expect beto.get("{paths[44]}/recordings/{number}/audio").status() == 410
+    }
+
+    expect beto.get("{paths[44]}/closest/audio").body == "in Spanish"
+  })
+}
+
 test "an old session needs the password to delete the account" with scenarios {
   with_server(() => {
     ana = sign_up("ana")
@@ -275,6 +314,7 @@ fn set_up_customer(name: Str) -> Customer {
   path = share(owner, "quz", "{name} speaks")
   expect retell(owner, path, 0, "es").status() == 201
   expect correct(owner, path, 1, "es").status() == 201
+  expect owner.delete("{path}/recordings/1").status() == 204
   Customer { people: [owner], leavers: [(spare, spare.new_request("POST", "/logout", ""))] }
 }
 

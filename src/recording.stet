@@ -1,4 +1,4 @@
-// The routes that add recordings. Each takes the audio as its body.
+// The routes that add and withdraw recordings. An upload has the audio as its body.
 import error
 import server/attachments
 import server/http { Created, Reply, Request, Response, SignedIn }
@@ -18,6 +18,8 @@ pub fn add_routes(edit router: http.Router<Text>) {
     group.write_stream("POST /tips/:id/recordings/:number/retellings", retell)
     group.write_stream("POST /tips/:id/recordings/:number/correction", correct)
   })
+
+  router.write("DELETE /tips/:id/recordings/:number", withdraw)
 }
 
 data Details is http.Query { variety: Variety, title: Title = "" }
@@ -81,6 +83,15 @@ fn correct(
       created(state, id, added)
     },
   )
+}
+
+fn withdraw(caller: SignedIn<Text>, request: Request, id: Str, number: Int) -> Response {
+  database.write(request, caller, (state, tx) => {
+    var edited = state.tip(id)
+    edited.withdraw(number, tx.user_id) catch reason { fail views.refusal(reason) }
+    state.keep_unless_silent(id, edited)
+    http.empty(204)
+  })
 }
 
 // Stores the request's audio, and passes it to `save`. `refusal_for` is asked before the audio is

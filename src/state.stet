@@ -5,9 +5,20 @@ import server/store
 import ./profile { Profile }
 import ./tip { Recording, Tip }
 
+// `voices` finds the tips that hold a member's audio.
+pub data TipIndexes { voices: store.Index<Text> }
+
+pub TipIndexes is store.Indexes<Text, Tip> {
+  fn add_keys(edit self, _id: Text, tip: Tip) {
+    for recording in tip.recordings {
+      if recording.note is not none { @voices.add(recording.by) }
+    }
+  }
+}
+
 pub type State {
-  pub profiles: store.Table<Text, Profile> = store.Table(),  // by member
-  pub tips: store.Table<Text, Tip> = store.Table(),          // by id, which puts the oldest first
+  pub profiles: store.Table<Text, Profile> = store.Table(),                      // by member
+  pub tips: store.Table<Text, Tip, store.InMemory, TipIndexes> = store.Table(),  // by id
 }
 
 pub State is store.Tables
@@ -23,10 +34,27 @@ pub fn State.recording(self, id: Str, number: Int) -> Recording {
   error.found(@tip(id).recordings.get(number))
 }
 
-// Deletes a removed member's data. The library calls it as that member.
-pub fn State.remove_member(edit self, edit tx: Tx, _member: Str) {
+// Saves a tip after a withdrawal, or removes it if none of its audio is left.
+pub fn State.keep_unless_silent(edit self, id: Str, take edited: Tip) {
+  if edited.has_audio() { @tips.put(id, edited) } else { @tips.remove(id) }
+}
+
+// A tip's row can be large, and other writers wait for each change.
+const tips_per_removal = 20
+
+// Deletes some of a removed member's data, and returns whether there's more. The library calls it
+// as that member.
+pub fn State.remove_member(edit self, edit tx: Tx, _member: Str) -> Bool {
   State { profiles: _, tips: _ } = self  // A new table won't compile until it's listed here.
   @profiles.remove(tx.user_id)
+
+  for id in @tips.all_with_key(it => it.voices, tx.user_id).limit(tips_per_removal).keys() {
+    var edited = @tip(id)
+    edited.withdraw_all_by(tx.user_id)
+    @keep_unless_silent(id, edited)
+  }
+
+  @tips.count_by(it => it.voices, tx.user_id) > 0
 }
 
 pub State is saved_state.Stored {

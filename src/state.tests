@@ -20,6 +20,6 @@ test "a member changes only their own profile" {
 test "a removed member's profile is deleted, and nobody else's is" {
   var state = State {}, tx = saved_state.fake_tx("ana", Moment.epoch())
   for member in ["ana", "beto"] { state.profiles.put(member, Profile {}) }
-  state.remove_member(edit tx, "ana")
+  expect not state.remove_member(edit tx, "ana")
   expect state.profiles.all().keys() == ["beto"]
 }

@@ -14,11 +14,13 @@ pub data Recording {
   by: Text,
   variety: Variety,
   made: Moment,
-  note: VoiceNote,
+  note: VoiceNote?,  // None once it's withdrawn. The recording still keeps its place in the chain.
   source: Size?,  // The number of the recording that it was made from. An original has none.
   retellings: Size,  // How many steps it is from an original.
   is_outdated: Bool = false,  // It was corrected, or descends from a recording that was.
 }
+
+pub fn Recording.is_playable(self) -> Bool { not @is_outdated and @note is not none }
 
 // A recording's number is its position here.
 pub type Tip { pub readonly recordings: List<Recording> }
@@ -41,7 +43,7 @@ pub type Tip { pub readonly recordings: List<Recording> }
 
 pub Tip is store.Row, Equal
 
-pub type Refusal = no_such_recording | not_yours | outdated | full
+pub type Refusal = no_such_recording | not_yours | outdated | withdrawn | full
 
 // A tip is saved as one row, so its size is limited. One member can't use up the room, and
 // retellings can't take the room that the speaker has for corrections.
@@ -78,6 +80,7 @@ pub fn Tip.original(self) -> Size {
 pub fn Tip.refusal_to_retell(self, source: Int, member: Str) -> Refusal? {
   recording = @recordings.get(source) else return :no_such_recording
   if recording.is_outdated { return :outdated }
+  if recording.note is none { return :withdrawn }
   if not @has_room_for_retelling(member) { return :full }
   none
 }
@@ -191,3 +194,34 @@ fn mark_outdated(edit recordings: List<Recording>, corrected: Int) {
     }
   }
 }
+
+// Deletes a recording's audio and title. Its retellings stay, since nothing in them was corrected.
+pub fn Tip.withdraw(edit self, number: Int, member: Str) {
+  spec before = old @recordings
+  claim succeeds == (before.get(number) is some(recording) and recording.by == member)
+  claim if fails { identical(self, old self) }
+  claim @recordings.size == before.size
+  claim if succeeds {
+    every at, was in before {
+      identical(@recordings[at], if at == number { Recording { ..was, note: none } } else { was })
+    }
+  }
+
+  recording = @recordings.get(number) else fail Refusal.no_such_recording
+  if recording.by != member { fail Refusal.not_yours }
+  @recordings[number].note = none
+}
+
+pub fn Tip.withdraw_all_by(edit self, member: Str) {
+  spec before = old @recordings
+  claim @recordings.size == before.size
+  claim every at, was in before {
+    identical(@recordings[at], if was.by == member { Recording { ..was, note: none } } else { was })
+  }
+
+  for edit recording in @recordings {
+    if recording.by == member { recording.note = none }
+  }
+}
+
+pub fn Tip.has_audio(self) -> Bool { @recordings.any(each => each.note is not none) }

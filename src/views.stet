@@ -9,13 +9,13 @@ pub data RecordingView {
   tip: Text,
   number: Int,
   variety: Text,
-  title: Text,
+  title: Text?,
   source: Int?,
   retellings: Int,
   outdated: Bool,
   recorded_by: Text,
   recorded_at: Moment,
-  audio: Text,
+  audio: Text?,  // This and the title are null once the recording is withdrawn.
 }
 
 pub RecordingView is Json { writes_null = true }
@@ -25,13 +25,13 @@ pub fn recording(tip_id: Str, number: Int, shown: Recording) -> RecordingView {
     tip: tip_id,
     number,
     variety: shown.variety,
-    title: shown.note.title,
+    title: shown.note?.title,
     source: shown.source,
     retellings: shown.retellings,
     outdated: shown.is_outdated,
     recorded_by: shown.by,
     recorded_at: shown.made,
-    audio: "/tips/{tip_id}/recordings/{number}/audio",
+    audio: shown.note.map(_ => "/tips/{tip_id}/recordings/{number}/audio"),
   }
 }
 
@@ -66,6 +66,7 @@ pub fn refusal(reason: Refusal) -> error.Error {
     :not_yours =>
       error.forbidden("only the member who made a recording can change it", code: "not_yours")
     :outdated => error.conflict("that recording is outdated by a correction", code: "outdated")
+    :withdrawn => error.conflict("that recording was withdrawn", code: "withdrawn")
     :full => error.conflict("this tip has no room for another of your recordings", code: "tip_full")
   }
 }
