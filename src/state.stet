@@ -48,8 +48,9 @@ pub fn State.remove_member(edit self, edit tx: Tx, _member: Str) -> Bool {
   State { profiles: _, tips: _ } = self  // A new table won't compile until it's listed here.
   @profiles.remove(tx.user_id)
 
-  for id in @tips.all_with_key(it => it.voices, tx.user_id).limit(tips_per_removal).keys() {
-    var edited = @tip(id)
+  batch = @tips.all_with_key(it => it.voices, tx.user_id).limit(tips_per_removal).to_list()
+  for (id, saved) in batch {
+    var edited = saved
     edited.withdraw_all_by(tx.user_id)
     @keep_unless_silent(id, edited)
   }
@@ -62,10 +63,65 @@ pub State is saved_state.Stored {
   keeps_files = true
 
   fn rules(before: State, after: State, edit tx: Tx) {
-    State { profiles, tips: _ } = after  // A new table won't compile until it's listed here.
+    State { profiles, tips } = after  // A new table won't compile until it's listed here.
 
     own_profile = profiles.all_changes(before.profiles, (member, _, _) => member == tx.user_id)
     kept_own_profile = tx.keeps_rule("a member changes only their own profile", own_profile)
     proved require kept_own_profile
+
+    chains_stay = tips.all_changes(before.tips, (_, was, now) => keeps_chains(was, now))
+    kept_chains_stay = tx.keeps_rule("a recording keeps its place, and stays outdated", chains_stay)
+    proved require kept_chains_stay
+
+    own_voice =
+      tips.all_changes(before.tips, (_, was, now) => changes_only_own_voice(was, now, tx.user_id))
+    kept_own_voice = tx.keeps_rule("a member adds and withdraws only their own voice", own_voice)
+    proved require kept_own_voice
+
+    own_corrections =
+      tips.all_changes(before.tips, (_, was, now) => outdates_only_own_branch(was, now, tx.user_id))
+    kept_own_corrections = tx.keeps_rule(
+      "a member outdates only what descends from their own recording",
+      own_corrections,
+    )
+    proved require kept_own_corrections
+  }
+}
+
+fn keeps_chains(was: Tip?, now: Tip?) -> Bool {
+  (some(before), some(after)) = (was, now) else return true
+  before.recordings.size <= after.recordings.size and every number, earlier in before.recordings {
+    keeps_place(earlier, after.recordings[number])
+  }
+}
+
+fn keeps_place(was: Recording, now: Recording) -> Bool {
+  now.by == was.by
+    and now.variety == was.variety
+    and now.source == was.source
+    and (now.is_outdated or not was.is_outdated)
+}
+
+fn changes_only_own_voice(was: Tip?, now: Tip?, member: Str) -> Bool {
+  match (was, now) {
+    (none, none) => true
+    (none, some(after)) => after.recordings.all(each => each.by == member)
+    (some(before), none) => before.recordings.all(each => each.by == member or each.note is none)
+    (some(before), some(after)) => every number, later in after.recordings {
+      match before.recordings.get(number) {
+        none => later.by == member
+        some(earlier) => later.note == earlier.note or (later.note is none and earlier.by == member)
+      }
+    }
+  }
+}
+
+fn outdates_only_own_branch(was: Tip?, now: Tip?, member: Str) -> Bool {
+  (some(before), some(after)) = (was, now) else return true
+  every number, earlier in before.recordings {
+    earlier.is_outdated
+      or after.recordings.get(number)?.is_outdated != true
+      or earlier.by == member
+      or (earlier.source is some(source) and after.recordings.get(source)?.is_outdated == true)
   }
 }

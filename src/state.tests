@@ -1,5 +1,7 @@
 // These tests break each rule in `State.rules` on purpose. The routes never do, so nothing else
 // would notice if a rule were weakened or removed.
+import ./samples { spoken }
+import ./tip { Upload }
 
 // Returns whether the rules let `member` make this edit to `before`.
 fn is_allowed(before: State, member: Str, make_edit: fn(edit State)) -> Bool {
@@ -22,4 +24,55 @@ test "a removed member's profile is deleted, and nobody else's is" {
   for member in ["ana", "beto"] { state.profiles.put(member, Profile {}) }
   expect not state.remove_member(edit tx, "ana")
   expect state.profiles.all().keys() == ["beto"]
+}
+
+// Ana's tip, which Beto has retold.
+fn retold_tip() -> Tip {
+  var retold = Tip(spoken("ana", "quz"))
+  _ = retold.retell(0, spoken("beto", "es"))
+  retold
+}
+
+fn may_replace(member: Str, was: Tip?, now: Tip?) -> Bool {
+  var before = State {}
+  if was is some(saved) { before.tips.put("tip", saved) }
+  is_allowed(before, member, state => {
+    if now is some(saved) { state.tips.put("tip", saved) } else { state.tips.remove("tip") }
+  })
+}
+
+test "a recording keeps its place" {
+  expect not may_replace("beto", retold_tip(), Tip(spoken("ana", "quz")))
+
+  var relabeled = Tip(spoken("ana", "quz"))
+  _ = relabeled.retell(0, Upload { ..spoken("beto", "es"), variety: "ayr" })
+  expect not may_replace("beto", retold_tip(), relabeled)
+}
+
+test "an outdated recording stays outdated" {
+  var corrected = retold_tip(), revived = retold_tip()
+  _ = corrected.correct(1, spoken("beto", "es"))
+  _ = revived.retell(0, spoken("beto", "es"))
+  expect not may_replace("beto", corrected, revived)
+}
+
+test "a member adds and withdraws only their own voice" {
+  original = Tip(spoken("ana", "quz"))
+  expect may_replace("ana", none, original) and not may_replace("beto", none, original)
+  expect may_replace("beto", original, retold_tip())
+    and not may_replace("ana", original, retold_tip())
+
+  var withdrawn = retold_tip()
+  withdrawn.withdraw(0, "ana")
+  expect may_replace("ana", retold_tip(), withdrawn)
+    and not may_replace("beto", retold_tip(), withdrawn)
+  expect may_replace("beto", withdrawn, none) and not may_replace("beto", retold_tip(), none)
+}
+
+test "a member outdates only what descends from their own recording" {
+  // These two differ only in whether Beto's first retelling is outdated.
+  var current = retold_tip(), corrected = retold_tip()
+  _ = current.retell(0, spoken("beto", "es"))
+  _ = corrected.correct(1, spoken("beto", "es"))
+  expect may_replace("beto", current, corrected) and not may_replace("celia", current, corrected)
 }
