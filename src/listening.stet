@@ -7,7 +7,7 @@ import server/verbs { Verbs }
 import ./closest { closest }
 import ./state { database, State }
 import ./tip { Recording }
-import ./views { RecordingView, TipSummary, TipView }
+import ./views { PageSize, RecordingView, TipSummary, TipView }
 
 pub fn add_routes(edit router: http.Router<Text>) {
   router.read("GET /tips", list_tips)
@@ -17,7 +17,6 @@ pub fn add_routes(edit router: http.Router<Text>) {
   router.stream("GET /tips/:id/recordings/:number/audio", play)
 }
 
-type PageSize = Int where 1 <= it <= 200
 data Wanted is http.Query { from: Text = "", limit: PageSize = 50 }
 
 data TipPage { tips: List<TipSummary>, next: Text? }

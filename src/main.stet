@@ -12,11 +12,13 @@ import ./accounts
 import ./listening
 import ./recording
 import ./state { database }
+import ./volunteering
 
 fn add_routes(edit router: http.Router<Text>) {
   accounts.add_routes(edit router)
   listening.add_routes(edit router)
   recording.add_routes(edit router)
+  volunteering.add_routes(edit router)
   router.health("/healthz", () => true)
 }
 

@@ -64,6 +64,17 @@ fn outdated(client: TestClient, path: Str) -> List<Int> {
     .filter(number => shown.json_at("recordings.{number}.outdated") == "true")
 }
 
+// A line for each suggestion, as "source to variety: reach = direct + two-step".
+fn asked_of(client: TestClient) -> List<Text> {
+  reply = client.get("/suggestions")
+  List.filled_by(reply.int_at("suggestions.size"), i => {
+    at = "suggestions.{i}"
+    task = "{reply.int_at("{at}.source.number")} to {reply.text_at("{at}.record_in")}"
+    parts = "{reply.int_at("{at}.direct")} + {reply.int_at("{at}.two_step")}"
+    "{task}: {reply.int_at("{at}.reach")} = {parts}"
+  })
+}
+
 test "a member's languages are their own, and survive a crash" with scenarios {
   with_server(() => {
     ana = member("ana", ["quz", "es-pe"], volunteer: true)
@@ -299,6 +310,33 @@ test "when a member leaves, their voice goes, and so does each tip that nobody r
   })
 }
 
+test "a two-step route puts a suggestion first, and the next volunteer then finishes it"
+    with scenarios {
+  with_server(() => {
+    ana = member("ana", ["quz"])
+    beto = member("beto", ["quz", "quy", "es"], volunteer: true)
+    celia = member("celia", ["es", "ayr"], volunteer: true)
+    for name in ["dora", "eloy"] { _ = member(name, ["ayr"]) }
+    for name in ["flor", "gil"] { _ = member(name, ["quy"]) }
+    path = share(ana, "quz", "words")
+
+    expect asked_of(beto) == ["0 to es: 3 = 1 + 2", "0 to quy: 2 = 2 + 0"]
+    expect beto.get("/suggestions?limit=1").int_at("suggestions.size") == 1
+    expect asked_of(celia) == []
+    expect ana.get("/suggestions").status() == 403
+
+    _ = retell(beto, path, 0, "es")
+    expect asked_of(beto) == ["0 to quy: 2 = 2 + 0"]
+    expect asked_of(celia) == ["1 to ayr: 2 = 2 + 0"]
+
+    _ = correct(ana, path, 0, "quz")
+    expect asked_of(celia) == []
+    expect celia.delete("/me").status() == 204
+    wait(1m)
+    expect asked_of(beto) == ["2 to quy: 2 = 2 + 0"]
+  })
+}
+
 test "an old session needs the password to delete the account" with scenarios {
   with_server(() => {
     ana = sign_up("ana")
@@ -315,12 +353,16 @@ fn set_up_customer(name: Str) -> Customer {
   expect retell(owner, path, 0, "es").status() == 201
   expect correct(owner, path, 1, "es").status() == 201
   expect owner.delete("{path}/recordings/1").status() == 204
+  _ = member("{name}_neighbor", ["ayr"])  // so that there's something to suggest
   Customer { people: [owner], leavers: [(spare, spare.new_request("POST", "/logout", ""))] }
 }
 
 test "each route keeps members apart" with scenarios {
   set_time_limit(5m)
-  access_test.run(with_server, set_up_customer, [:shared("/tips/*")])
+  access_test.run(with_server, set_up_customer, [
+    :shared("/tips/*"),
+    :shared_reply("GET /suggestions"),
+  ])
 }
 
 test "no sequence of requests breaks a rule" (seed: request_search.Seed) with scenarios {

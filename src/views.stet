@@ -5,6 +5,8 @@ import ./closest { closest }
 import ./profile { Variety }
 import ./tip { Recording, Refusal, Tip }
 
+pub type PageSize = Int where 1 <= it <= 200
+
 pub data RecordingView {
   tip: Text,
   number: Int,

@@ -1,0 +1,40 @@
+import ./samples { listener, spoken }
+
+fn varieties_asked(tip: Tip, listed: List<Variety>) -> List<Text> {
+  var planner = Planner([listener(["quz"]), listener(["es"]), listener(["ayr"])])
+  planner.suggest("tip", tip, listed).map(each => "{each.source} to {each.variety}")
+}
+
+test "a volunteer is asked for what's missing, from a recording that they understand" {
+  var tip = Tip(spoken("ana", "quz"))
+  expect varieties_asked(tip, ["quz", "es", "en", "es"]) == ["0 to es"]
+  expect varieties_asked(tip, ["es", "ayr"]) == []
+
+  _ = tip.retell(0, spoken("beto", "es"))
+  expect varieties_asked(tip, ["es", "ayr"]) == ["1 to ayr"]
+  expect varieties_asked(tip, ["es", "ayr", "quz"]) == ["0 to ayr"]
+}
+
+test "an outdated or withdrawn retelling is asked for again, and is never the source" {
+  var tip = Tip(spoken("ana", "quz"))
+  _ = tip.retell(0, spoken("beto", "es"))
+  _ = tip.correct(0, spoken("ana", "quz"))
+  expect varieties_asked(tip, ["quz", "es"]) == ["2 to es"]
+  expect varieties_asked(tip, ["es", "ayr"]) == []
+
+  tip.withdraw(tip.retell(2, spoken("beto", "es")), "beto")
+  expect varieties_asked(tip, ["quz", "es"]) == ["2 to es"]
+  expect varieties_asked(tip, ["es", "ayr"]) == []
+}
+
+test "suggestions are ranked by reach, then direct listeners, then retellings" {
+  rows: List<(Int, Int, Int)> = [(3, 3, 1), (5, 1, 1), (5, 2, 2), (5, 2, 1), (5, 2, 1), (6, 1, 9)]
+  var suggestions = List<Suggestion>()
+  for at, (total, direct, retellings) in rows {
+    reach = Reach { total, direct }
+    suggestions.push(Suggestion { tip: "{at}", source: 0, variety: "es", retellings, reach })
+  }
+
+  rank(edit suggestions)
+  expect suggestions.map(each => each.tip).join("") == "534210"
+}
