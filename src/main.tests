@@ -1,9 +1,11 @@
 // These tests run the real server on a simulated network, disk and clock.
 import json
+import random
 import tasks
 import server/access_test { Customer }
 import server/request_search
 import server/scenarios { Reply, TestClient, anonymous, as_user, day, kill, start, wait }
+import ./model { Model, Person, Voice }
 
 fn with_server(scene: fn()) { scenarios.run(main, scene) }
 
@@ -65,8 +67,8 @@ fn outdated(client: TestClient, path: Str) -> List<Int> {
 }
 
 // A line for each suggestion, as "source to variety: reach = direct + two-step".
-fn asked_of(client: TestClient) -> List<Text> {
-  reply = client.get("/suggestions")
+fn asked_of(client: TestClient, limit: Int = 20) -> List<Text> {
+  reply = client.get("/suggestions?limit={limit}")
   List.filled_by(reply.int_at("suggestions.size"), i => {
     at = "suggestions.{i}"
     task = "{reply.int_at("{at}.source.number")} to {reply.text_at("{at}.record_in")}"
@@ -334,6 +336,85 @@ test "a two-step route puts a suggestion first, and the next volunteer then fini
     expect celia.delete("/me").status() == 204
     wait(1m)
     expect asked_of(beto) == ["2 to quy: 2 = 2 + 0"]
+  })
+}
+
+const few_varieties: List<Text> = ["quz", "quy", "ayr", "es"]
+
+// Has one member do something, in both the service and the model. `paths` has each tip's path.
+fn take_step(
+  clients: [TestClient],
+  edit paths: List<Text>,
+  edit plain: Model,
+  edit rng: random.Rng,
+) {
+  by = rng.below(clients.size)
+  voice = Voice { by, language: few_varieties[rng.below(few_varieties.size)], source: none }
+  kind = rng.below(12)
+  if paths.is_empty() or kind == 0 {
+    paths.push(share(clients[by], voice.language, "words"))
+    plain.tips.push([voice])
+    return
+  }
+
+  tip = rng.below(paths.size)
+  number = rng.below(plain.tips[tip].size)
+
+  // Most corrections and withdrawals come from the member who may make them.
+  maker = if rng.below(4) == 0 { by } else { plain.tips[tip][number].by }
+  match kind {
+    1..=6 => expect Int(retell(clients[by], paths[tip], number, voice.language).status())
+      == plain.retell(tip, number, voice)
+    7..=8 => {
+      reply = correct(clients[maker], paths[tip], number, voice.language)
+      expect Int(reply.status()) == plain.correct(tip, number, Voice { ..voice, by: maker })
+    }
+    9 => {
+      reply = clients[maker].delete("{paths[tip]}/recordings/{number}")
+      expect Int(reply.status()) == plain.withdraw(tip, number, maker)
+    }
+    else => plain.people[by] = choose_languages(clients[by], edit rng)
+  }
+}
+
+fn choose_languages(client: TestClient, edit rng: random.Rng) -> Person {
+  var languages = copy few_varieties
+  rng.shuffle(edit languages)
+  languages.truncate([0, 1, 1, 2, 2, 2, 3][rng.below(7)])
+  volunteers = rng.below(3) > 0
+  expect list_languages(client, languages, volunteers).status() == 200
+  Person { languages, volunteers }
+}
+
+fn expect_same_answers(client: TestClient, who: Int, paths: [Text], plain: Model) {
+  if plain.people[who].volunteers { expect asked_of(client, limit: 200) == plain.asked_of(who) }
+
+  for tip, voices in plain.tips {
+    reply = client.get("{paths[tip]}/closest")
+    match model.served(voices, plain.people[who]) {
+      none => expect reply.status() == 404
+      some(number) => expect reply.int_at("number") == number
+    }
+
+    if model.is_gone(voices) { continue }
+    numbers = List.filled_by(voices.size, number => number)
+    expect outdated(client, paths[tip])
+      == numbers.filter(number => model.is_outdated(voices, number))
+  }
+}
+
+test "the service agrees with a plain model" with scenarios {
+  set_time_limit(120s)
+  var rng = random.new(each(0..20))
+  with_server(() => {
+    clients = List.filled_by(6, who => sign_up("member{who}"))
+    var plain = Model { people: clients.map(client => choose_languages(client, edit rng)) }
+    var paths = List<Text>()
+    for step in 0..48 {
+      take_step(clients, edit paths, edit plain, edit rng)
+      who = step % clients.size
+      expect_same_answers(clients[who], who, paths, plain)
+    }
   })
 }
 

@@ -1,0 +1,99 @@
+// A slow, plain version of the service, written from SPEC.md and NOTES.md. It calls none of the
+// real code, and main.tests compares the two. Members and tips are known by their positions.
+
+pub data Person { languages: List<Text> = [], volunteers: Bool = false }
+
+pub data Voice {
+  by: Int,
+  language: Text,
+  source: Int?,
+  is_corrected: Bool = false,
+  is_withdrawn: Bool = false,
+}
+
+pub data Model { people: List<Person>, tips: List<List<Voice>> = [] }
+
+// A recording, its source, and so on back to an original.
+fn chain(voices: [Voice], number: Int) -> List<Voice> {
+  var found: List<Voice> = [voices[number]]
+  while found[found.size - 1].source is some(source) { found.push(voices[source]) }
+  found
+}
+
+pub fn is_outdated(voices: [Voice], number: Int) -> Bool {
+  chain(voices, number).any(voice => voice.is_corrected)
+}
+
+pub fn is_gone(voices: [Voice]) -> Bool { voices.all(voice => voice.is_withdrawn) }
+
+pub fn served(voices: [Voice], person: Person) -> Int? {
+  for length in 1..=voices.size {
+    for language in person.languages {
+      for number, voice in voices {
+        is_usable = not voice.is_withdrawn and not is_outdated(voices, number)
+        if is_usable and voice.language == language and chain(voices, number).size == length {
+          return number
+        }
+      }
+    }
+  }
+
+  none
+}
+
+// The members who can't be served a tip now, and could be if it were also told in `language`.
+fn Model.gained(self, voices: [Voice], language: Str) -> List<Int> {
+  List
+    .filled_by(@people.size, who => who)
+    .filter(who => served(voices, @people[who]) is none and @people[who].languages.has(language))
+}
+
+// What a volunteer is asked, in order, as "source to variety: reach = direct + two-step".
+pub fn Model.asked_of(self, asked: Int) -> List<Text> {
+  var lines = List<((Int, Int, Int), Text)>()
+  for voices in @tips {
+    source = served(voices, @people[asked]) else continue
+    for language in @people[asked].languages {
+      direct = @gained(voices, language)
+      if direct.is_empty() { continue }
+
+      var reached = Set.of(direct)
+      for relay in direct {
+        if relay == asked or not @people[relay].volunteers { continue }
+        for onward in @people[relay].languages { reached.extend(@gained(voices, onward)) }
+      }
+
+      line = "{source} to {language}: {reached.size} = {direct.size} + {reached.size - direct.size}"
+      lines.push(((-reached.size, -direct.size, chain(voices, source).size), line))
+    }
+  }
+
+  lines.sorted_by(line => line.0).map(line => line.1)
+}
+
+// These return the status that the service should give. The upload's `source` is ignored.
+pub fn Model.retell(edit self, tip: Int, source: Int, voice: Voice) -> Int {
+  edit voices = @tips[tip]
+  if is_gone(voices) { return 404 }
+  if is_outdated(voices, source) or voices[source].is_withdrawn { return 409 }
+  voices.push(Voice { ..voice, source })
+  201
+}
+
+pub fn Model.correct(edit self, tip: Int, number: Int, voice: Voice) -> Int {
+  edit voices = @tips[tip]
+  if is_gone(voices) { return 404 }
+  if voices[number].by != voice.by { return 403 }
+  if is_outdated(voices, number) { return 409 }
+  voices[number].is_corrected = true
+  voices.push(Voice { ..voice, source: voices[number].source })
+  201
+}
+
+pub fn Model.withdraw(edit self, tip: Int, number: Int, by: Int) -> Int {
+  edit voices = @tips[tip]
+  if is_gone(voices) { return 404 }
+  if voices[number].by != by { return 403 }
+  voices[number].is_withdrawn = true
+  204
+}
