@@ -418,6 +418,50 @@ test "the service agrees with a plain model" with scenarios {
   })
 }
 
+fn correct_once(client: TestClient, path: Str) -> Reply {
+  correct(client.with_header("idempotency-key", "correction"), path, 0, "quz", "new advice")
+}
+
+// Each run has a different fault: a crash, a power loss, a full disk or a failed sync.
+test "whatever fails, a correction is saved whole or not at all, and a retry saves it once"
+    with scenarios {
+  set_time_limit(120s)
+  with_server(() => {
+    ana = member("ana", ["quz"])
+    path = share(ana, "quz", "old advice")
+    for source in 0..2 { _ = retell(ana, path, source, "es") }
+    reply = simulate(() => correct_once(ana, path))
+
+    heard = ana.get("{path}/closest/audio").body
+    if reply.end is :status(201) or heard != "old advice" {
+      expect heard == "new advice" and outdated(ana, path) == [0, 1, 2]
+    } else {
+      expect outdated(ana, path) == []
+    }
+
+    expect correct_once(ana, path).status() == 201
+    expect ana.get(path).int_at("recordings.size") == 4
+    expect ana.get("{path}/closest/audio").body == "new advice"
+  })
+}
+
+test "an upload that ends after its member has left isn't kept" with scenarios {
+  with_server(() => {
+    (ana, beto) = (sign_up("ana"), sign_up("beto"))
+    statuses = tasks.map_index(2, i => {
+      if i == 0 {
+        return upload(ana.with_slow_body(20s), "/tips?variety=quz", "slow ".repeat(100)).status()
+      }
+
+      wait(5s)
+      ana.delete("/me").status()
+    })
+
+    expect statuses == [401, 204]
+    expect beto.get("/tips").int_at("tips.size") == 0
+  })
+}
+
 test "an old session needs the password to delete the account" with scenarios {
   with_server(() => {
     ana = sign_up("ana")
