@@ -1,4 +1,5 @@
-// Checks the built server with real sockets and files. PROGRAM is its path, and URL its address.
+// Checks the built server with real sockets and files, at the largest sizes that it allows. PROGRAM
+// is its path, and URL its address.
 import exec
 import json { Json }
 import settings
@@ -7,7 +8,13 @@ import web
 
 data Login is Json { name: Text, password: Text }
 data Joined is Json { token: Text }
-data Languages is Json { understands: List<Text> }
+data Languages is Json { understands: List<Text>, volunteer: Bool }
+data Recording is Json { tip: Text, number: Int, outdated: Bool }
+data Tip is Json { recordings: List<Recording> }
+data Suggestion is Json { record_in: Text, reach: Int }
+data Suggestions is Json { suggestions: List<Suggestion> }
+
+const largest_audio = 32 << 20
 
 // Starts the server, and waits until it says that it's ready.
 fn start() -> exec.Child {
@@ -18,22 +25,72 @@ fn start() -> exec.Child {
   server
 }
 
-fn main() {
-  url = settings.url("URL") else panic("URL isn't set")
-  var api = web.Client { site: web.site(url) }, server = start()
-  login = Login { name: "ann", password: "a long password" }
-  token = api.post_json<Joined>("/join", json.encode(login)).token
-  api.auth = web.bearer_from_secret(copy token, url)
-  languages = Languages { understands: ["quz"] }
-  _ = api.request("/me/languages", web.Request {
-    method: "PUT",
-    body: :json(json.encode(languages)),
+fn join(url: Url, name: Str, understands: List<Text>) -> web.Client {
+  var api = web.Client { site: web.site(url) }
+  login = Login { name, password: "a long password" }
+  api.auth = web.bearer_from_secret(api.post_json<Joined>("/join", json.encode(login)).token, url)
+  languages = json.encode(Languages { understands, volunteer: true })
+  _ = api.request("/me/languages", web.Request { method: "PUT", body: :json(languages) })
+  api
+}
+
+fn upload(api: web.Client, path: Url, audio: [u8]) -> Recording {
+  json.decode<Recording>(api.post(path, :bytes("audio/ogg", audio)).body)
+}
+
+fn share_largest_recording(speaker: web.Client, audio: [u8]) -> Text {
+  one_byte_over = audio + [0]
+  sent = speaker.send("/tips?variety=quz", web.Request {
+    method: "POST",
+    body: :bytes("audio/ogg", one_byte_over),
   })
 
-  // The list is really on the disk.
+  if not (sent is :response(refusal) and refusal.status == 413) {
+    panic("a recording over the limit wasn't refused")
+  }
+
+  upload(speaker, "/tips?variety=quz", audio).tip
+}
+
+// Ten members make one chain of 1,000 retellings, with the longest titles. Each lists 20 varieties.
+fn retell_to_the_limit(url: Url, tip: Str) {
+  title = "ñ".repeat(120)
+  for member in 0..10 {
+    api = join(url, "member{member}", List.filled_by(20, i => "v{member + i}"))
+    for source in member * 100..(member + 1) * 100 {
+      _ = upload(
+        api,
+        "/tips/{tip}/recordings/{source}/retellings?variety=es&title={title}",
+        "retold",
+      )
+    }
+  }
+}
+
+fn main() {
+  url = settings.url("URL") else panic("URL isn't set")
+  var server = start()
+  speaker = join(url, "ana", ["quz", "v0"])
+  listener = join(url, "beto", ["es"])
+  audio = List.filled_by(largest_audio, i => u8(i % 251))
+  tip = share_largest_recording(speaker, audio)
+  retell_to_the_limit(url, tip)
+  if listener.get_json<Recording>("/tips/{tip}/closest").number != 1 {
+    panic("it isn't the closest")
+  }
+
+  // The first member understands v0, and shares a variety with each of the other nine.
+  suggested = speaker.get_json<Suggestions>("/suggestions").suggestions
+  if suggested != [Suggestion { record_in: "v0", reach: 10 }] { panic("the suggestion is wrong") }
+
+  // The correction is really on the disk.
+  _ = upload(speaker, "/tips/{tip}/recordings/0/correction?variety=quz", audio)
   _ = exec.stop(server, :kill, 0s)
   server = start()
-  if api.get_json<Languages>("/me/languages") != languages { panic("the list is lost") }
+  recordings = listener.get_json<Tip>("/tips/{tip}").recordings
+  if recordings.count(each => each.outdated) != 1_001 { panic("the chain isn't all outdated") }
+  played = speaker.request("/tips/{tip}/closest/audio", web.Request { max_body: largest_audio })
+  if played.body != audio { panic("the audio has changed") }
 
   // On Windows, :term is a kill.
   stopped = exec.stop(server, :term, 10s)
