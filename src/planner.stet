@@ -60,6 +60,7 @@ pub fn Planner.suggest(edit self, id: Str, tip: Tip, listed: [Variety]) -> List<
         or members.count(member => is_reached_directly(member, told, done)) == 0
     }
 
+    if told.has(variety) { continue }
     if found.any(each => each.variety == variety) { continue }  // They listed it twice.
     reach = @reach(told, variety)
     if reach.direct > 0 {
