@@ -78,6 +78,10 @@ pub fn Tip.original(self) -> Size {
 }
 
 pub fn Tip.refusal_to_retell(self, source: Int, member: Str) -> Refusal? {
+  spec is_usable = @recordings.get(source) is some(named) and named.is_playable()
+  claim if result is none { is_usable }
+  claim if is_usable and @recordings.size < 100 { result is none }
+
   recording = @recordings.get(source) else return :no_such_recording
   if recording.is_outdated { return :outdated }
   if recording.note is none { return :withdrawn }
@@ -108,6 +112,14 @@ pub fn Tip.retell(edit self, source: Int, upload: Upload) -> Size {
 }
 
 pub fn Tip.refusal_to_correct(self, number: Int, member: Str) -> Refusal? {
+  // Nothing that other members do can keep a speaker from correcting their tip.
+  claim if @recordings.get(number) is some(named)
+      and named.by == member
+      and named.source is none
+      and not named.is_outdated {
+    result is none or @recordings.count(each => each.source is none) >= 100
+  }
+
   recording = @recordings.get(number) else return :no_such_recording
   if recording.by != member { return :not_yours }
   if recording.is_outdated { return :outdated }
