@@ -8,7 +8,11 @@ import ./state { database, State }
 import ./views { PageSize, RecordingView }
 
 pub fn add_routes(edit router: http.Router<Text>) {
-  router.read("GET /suggestions", list_suggestions)
+  // This looks at every tip, so in a large store it may run long, behind other requests.
+  router.with(
+    http.Options { slow: :cut },
+    group => group.read("GET /suggestions", list_suggestions),
+  )
 }
 
 data Wanted is http.Query { limit: PageSize = 20 }
