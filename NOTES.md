@@ -19,3 +19,29 @@
 5. A suggestion's reach counts each new listener once, however many routes lead to them, and the
    suggestion that reaches the most comes first.
 6. A recording that the service has accepted isn't lost, and keeps its place in its chain.
+
+## Other rules
+- Every member may hear every tip. A member's list of languages is shown only to them.
+- A variety is any tag of up to 35 lower-case letters, digits and hyphens that starts with a letter
+  and doesn't end in a hyphen. A member lists at most 20.
+- A member's list limits what they're asked and served, and not what they may upload.
+- Among equally close recordings, the variety that the listener listed first wins, and then the
+  earlier recording.
+- A new listener is a member who can't be served the tip now. That includes volunteers, and those
+  who only have an outdated version.
+- A suggestion's source is the volunteer's own closest recording. Equal reaches go by more direct
+  listeners, fewer retellings, the older tip, and then the order of the volunteer's list.
+- Each suggestion's reach is counted as if it were the only one recorded. Nothing is reserved, so
+  two volunteers may be asked for the same retelling.
+- A volunteer may correct their own retelling. The correction keeps its source, and only that branch
+  is outdated.
+- An outdated recording can't be retold or corrected (409), even if the upload began before it was
+  outdated.
+- Withdrawing a recording leaves its retellings current, so wrong advice has to be corrected. A
+  withdrawn recording can't be retold, but can still be corrected.
+- A member who leaves has all of their recordings withdrawn. A tip with no audio left is removed.
+- Audio is stored as it was sent, and isn't checked to be sound. It's 1 byte to 32 MiB, and a title
+  is at most 120 characters. A member may store 1 GiB, in 100,000 recordings.
+- A tip holds 1,000 retellings, at most 100 of them from one member, and 99 corrections by its
+  speaker. Outdated and withdrawn ones count. Past that, an upload gets 409 `tip_full`.
+- A `Range` request for audio is honored only along with `If-Range`, as when a download is resumed.

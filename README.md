@@ -1,3 +1,85 @@
 # Farm Tips Retold Aloud
 
-An HTTP store for spoken farm tips and their retellings in other languages. SPEC.md describes it.
+An HTTP store for spoken farm tips. Volunteers retell them in other languages, each listener is
+served the closest retelling that they understand, and each volunteer is told what to record next.
+NOTES.md has the open questions and the finer rules.
+
+## Running it
+
+    stet build
+    tmp/main
+
+It listens on 127.0.0.1:8080 and saves in data/. `HOST`, `PORT` and `DATA` change those, and `HOSTS`
+lists the names that it answers to. With any two recordings named tip.ogg and retold.ogg:
+
+```sh
+api=127.0.0.1:8080
+field() { python3 -c "import json, sys; print(json.load(sys.stdin)['$1'])"; }
+join() { curl -s $api/join --json "{\"name\": \"$1\", \"password\": \"a long password\"}" | field token; }
+ana="Authorization: Bearer $(join ana)"
+beto="Authorization: Bearer $(join beto)"
+celia="Authorization: Bearer $(join celia)"
+ogg="Content-Type: audio/ogg"
+
+curl -X PUT $api/me/languages -H "$beto" --json '{"understands": ["quz", "es"], "volunteer": true}'
+curl -X PUT $api/me/languages -H "$celia" --json '{"understands": ["es"]}'
+
+# Ana shares a tip in Quechua. Beto is asked to retell it in Spanish, and Celia hears that.
+tip=$(curl -s "$api/tips?variety=quz&title=Papa" -H "$ana" -H "$ogg" --data-binary @tip.ogg | field tip)
+curl $api/suggestions -H "$beto"
+curl "$api/tips/$tip/recordings/0/retellings?variety=es" -H "$beto" -H "$ogg" --data-binary @retold.ogg
+curl $api/tips/$tip/closest/audio -H "$celia" -o heard.ogg
+
+# Ana corrects it, and Celia is now told that the Spanish is outdated.
+curl "$api/tips/$tip/recordings/0/correction?variety=quz" -H "$ana" -H "$ogg" --data-binary @tip.ogg
+curl $api/tips/$tip/closest -H "$celia"
+```
+
+## Routes
+
+All but `/join`, `/login` and `/healthz` need the token. A refusal is `{"error": code, "message": …}`.
+
+| Route | What it does |
+|-|-|
+| `POST /join`, `POST /login` | Take a `name` and a `password`, and return a `token` |
+| `POST /logout`, `DELETE /me` | End the session, or the account. Ten minutes after a login, leaving needs the `password` |
+| `GET`, `PUT /me/languages` | The varieties that you understand, best liked first, and whether you volunteer |
+| `POST /tips` | Uploads a new tip, as its recording 0 |
+| `POST /tips/:id/recordings/:number/retellings` | Uploads a retelling made from that recording |
+| `POST /tips/:id/recordings/:number/correction` | Uploads a replacement for your recording, and outdates it and its descendants |
+| `DELETE /tips/:id/recordings/:number` | Withdraws your recording's audio and title |
+| `GET /tips?limit=&from=` | Tips, newest first, each with its `original` and your `closest`. Pass `next` as `from` |
+| `GET /tips/:id` | All of a tip's recordings, each with its `source`, `retellings` and `outdated` |
+| `GET /tips/:id/closest`, `…/closest/audio` | The current recording with the fewest retellings that you understand. If there's none, 404 `outdated` or `not_retold` |
+| `GET /tips/:id/recordings/:number/audio` | That recording. An outdated one is 410, unless you add `?even_if_outdated=true` |
+| `GET /suggestions?limit=` | For a volunteer: a `source`, the variety to `record_in`, and its `reach`, which is `direct` plus `two_step` |
+
+An upload's body is the audio, with an `audio/…` Content-Type. Its query has the `variety`, such as
+`quz`, `ayr` or `es-pe`, and may have a `title`. Send an `Idempotency-Key` header to retry it safely.
+
+## What's proved
+
+- A listener's closest recording is current and in a variety that they listed, and no such recording
+  has fewer retellings behind it. One is found whenever there is one.
+- Every chain leads back to an original, and its count of retellings is exact.
+- A correction marks the old recording and all of its descendants outdated, and no other. No current
+  recording descends from an outdated one.
+- No route changes another member's languages, adds or removes audio in another's name, outdates
+  anything but the caller's recordings and their descendants, or makes an outdated recording current
+  again. These rest on the store's library, and are also checked at every save.
+- A suggestion goes from a current recording in a variety that the volunteer listed, to another that
+  they listed. It has a new listener, and no variety that would have one is left out.
+- Its reach is exactly the number of members whom it newly reaches in one step or two, each counted
+  once. Ranking puts the largest reach first.
+
+## What's only tested
+
+- That the routes give those functions the right member, tip and lists, and send their answers, and
+  how ties are broken. Random histories are compared with a plain model.
+- Sign-in, the size limits, the 410 for old audio, and the removal of a member's recordings when they
+  leave. A member's storage quota is the library's, and isn't tested here.
+- That accepted recordings survive crashes, power losses, full disks and simultaneous uploads.
+- The largest recording and the longest chain, through the built program.
+
+Suggestions look at every tip. By hand, with 3,000 members, 10,000 tips and 12 varieties, they took
+about 0.1 s for a volunteer who listed three varieties, and 0.8 s for one who listed 20.
