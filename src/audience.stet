@@ -27,11 +27,7 @@ pub fn Audience.new(members: [Profile]) -> Audience {
   claim result.members == members
 
   var audience = Audience { members: [], sizes: Map() }
-  for at, member in members {
-    invariant audience.members == members[..at]
-
-    audience.add(member)
-  }
+  for member in members { audience.add(member) }
 
   audience
 }

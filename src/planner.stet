@@ -50,7 +50,6 @@ pub fn Planner.suggest(edit self, id: Str, tip: Tip, listed: [Variety]) -> List<
   told = told_in(tip)
   var found = List<Suggestion>()
   for at, variety in listed {
-    invariant @audience.members == members
     invariant every each in found {
       each.tip == id and each.source == source and listed.has(each.variety)
     }

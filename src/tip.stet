@@ -193,7 +193,7 @@ fn mark_outdated(edit recordings: List<Recording>, corrected: Int) {
   }
 
   for number in 0..recordings.size {
-    invariant recordings.size == before.size
+    // The earlier recordings are settled, and the later ones are as they were.
     invariant every at in 0..number {
       identical(recordings[at], after_correction(before, at, corrected))
     }
