@@ -254,6 +254,97 @@ test "a listener is served the closest retelling, until a correction outdates it
   })
 }
 
+// Asks whether the copy that came in `saved` may still be played, as a browser's cache does.
+fn revalidate(client: TestClient, path: Str, saved: Reply) -> Reply {
+  client.with_header("if-none-match", saved.header("etag")).get(path)
+}
+
+// Asks for the rest of a download that broke off after nine bytes.
+fn resume(client: TestClient, path: Str, begun: Reply) -> Reply {
+  client.with_header("range", "bytes=9-").with_header("if-range", begun.header("etag")).get(path)
+}
+
+// The two recordings have the same size, and are made within a second of each other, so neither a
+// size nor a date could tell them apart.
+test "a saved copy or a resumed download gives way to the correction" with scenarios {
+  with_server(() => {
+    (ana, beto) = (sign_up("ana"), member("beto", ["quz"]))
+    path = share(ana, "quz", "plant in March")
+    audio = "{path}/closest/audio"
+    saved = beto.get(audio)
+    expect revalidate(beto, audio, saved).status() == 304
+    rest = resume(beto, audio, saved)
+    expect rest.status() == 206 and rest.body == "March"
+
+    expect correct(ana, path, 0, "quz", "do it in April").status() == 201
+    replies = [
+      revalidate(beto, audio, saved),
+      resume(beto, audio, saved),
+
+      // These don't say which recording the client has, so they mustn't be taken to mean this one.
+      beto.with_header("range", "bytes=9-").get(audio),
+      beto
+        .with_header("range", "bytes=9-")
+        .with_header("if-range", saved.header("date"))
+        .get(audio),
+      beto.with_header("if-modified-since", saved.header("date")).get(audio),
+    ]
+
+    for reply in replies {
+      expect reply.status() == 200 and reply.body == "do it in April"
+      expect revalidate(beto, audio, reply).status() == 304
+      expect resume(beto, audio, reply).body == "April"
+    }
+  })
+}
+
+test "a saved copy or a resumed download is refused once it's outdated or withdrawn"
+    with scenarios {
+  is_corrected = each(true, false)
+  with_server(() => {
+    (ana, beto, celia) = (sign_up("ana"), sign_up("beto"), member("celia", ["es"]))
+    path = share(ana, "quz", "words")
+    link = retell(beto, path, 0, "es", "plant in March").text_at("audio")
+    copies = [(link, celia.get(link), 410), ("{path}/closest/audio", celia.get(link), 404)]
+    for (audio, saved, _) in copies {
+      expect revalidate(celia, audio, saved).status() == 304
+      expect resume(celia, audio, saved).status() == 206
+    }
+
+    if is_corrected {
+      expect correct(ana, path, 0, "quz").status() == 201
+    } else {
+      expect beto.delete("{path}/recordings/1").status() == 204
+    }
+
+    for (audio, saved, status) in copies {
+      expect revalidate(celia, audio, saved).status() == status
+      expect resume(celia, audio, saved).status() == status
+    }
+  })
+}
+
+fn cache_rules(reply: Reply) -> List<Text> {
+  reply.header_text.lines().filter_map(line => "{try line.strip_prefix("cache-control: ")}")
+}
+
+test "no cache may reuse a reply without asking, since a correction may have come" with scenarios {
+  with_server(() => {
+    ana = member("ana", ["quz"], volunteer: true)
+    path = share(ana, "quz", "plant in March")
+    for audio in ["{path}/closest/audio", "{path}/recordings/0/audio"] {
+      saved = ana.get(audio)
+      for reply in [saved, revalidate(ana, audio, saved), resume(ana, audio, saved)] {
+        expect cache_rules(reply) == ["private", "no-cache"]
+      }
+    }
+
+    for listing in ["/tips", path, "{path}/closest", "/suggestions"] {
+      expect cache_rules(ana.get(listing)) == ["no-store"]
+    }
+  })
+}
+
 test "tips are listed newest first, in pages, each with the caller's closest recording"
     with scenarios {
   with_server(() => {
