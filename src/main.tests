@@ -66,16 +66,19 @@ fn outdated(client: TestClient, path: Str) -> List<Int> {
     .filter(number => shown.json_at("recordings.{number}.outdated") == "true")
 }
 
-// A line for each suggestion, as "source to variety: reach = direct + two-step".
-fn asked_of(client: TestClient, limit: Int = 20) -> List<Text> {
+// For each suggestion, its tip's path and "source to variety: reach = direct + two-step".
+fn suggested_to(client: TestClient, limit: Int) -> List<(Text, Text)> {
   reply = client.get("/suggestions?limit={limit}")
   List.filled_by(reply.int_at("suggestions.size"), i => {
     at = "suggestions.{i}"
     task = "{reply.int_at("{at}.source.number")} to {reply.text_at("{at}.record_in")}"
     parts = "{reply.int_at("{at}.direct")} + {reply.int_at("{at}.two_step")}"
-    "{task}: {reply.int_at("{at}.reach")} = {parts}"
+    path = "/tips/{reply.text_at("{at}.source.tip")}"
+    (path, "{task}: {reply.int_at("{at}.reach")} = {parts}")
   })
 }
+
+fn asked_of(client: TestClient) -> List<Text> { suggested_to(client, 20).map(((_, line)) => line) }
 
 test "a member's languages are their own, and survive a crash" with scenarios {
   with_server(() => {
@@ -434,16 +437,18 @@ const few_varieties: List<Text> = ["quz", "quy", "ayr", "es"]
 
 // Has one member do something, in both the service and the model. `paths` has each tip's path.
 fn take_step(
-  clients: [TestClient],
+  edit clients: List<TestClient>,
   edit paths: List<Text>,
   edit plain: Model,
   edit rng: random.Rng,
+  audio: Str,
 ) {
   by = rng.below(clients.size)
-  voice = Voice { by, language: few_varieties[rng.below(few_varieties.size)], source: none }
-  kind = rng.below(12)
-  if paths.is_empty() or kind == 0 {
-    paths.push(share(clients[by], voice.language, "words"))
+  language = few_varieties[rng.below(few_varieties.size)]
+  voice = Voice { by, language, audio, source: none }
+  kind = rng.below(15)
+  if paths.is_empty() or kind <= 1 {
+    paths.push(share(clients[by], language, audio))
     plain.tips.push([voice])
     return
   }
@@ -452,17 +457,24 @@ fn take_step(
   number = rng.below(plain.tips[tip].size)
 
   // Most corrections and withdrawals come from the member who may make them.
-  maker = if rng.below(4) == 0 { by } else { plain.tips[tip][number].by }
+  maker = if rng.below(4) == 0 { by } else { plain.tips[tip][number].by else by }
   match kind {
-    1..=6 => expect Int(retell(clients[by], paths[tip], number, voice.language).status())
+    2..=7 => expect Int(retell(clients[by], paths[tip], number, language, audio).status())
       == plain.retell(tip, number, voice)
-    7..=8 => {
-      reply = correct(clients[maker], paths[tip], number, voice.language)
+    8..=9 => {
+      reply = correct(clients[maker], paths[tip], number, language, audio)
       expect Int(reply.status()) == plain.correct(tip, number, Voice { ..voice, by: maker })
     }
-    9 => {
+    10 => {
       reply = clients[maker].delete("{paths[tip]}/recordings/{number}")
       expect Int(reply.status()) == plain.withdraw(tip, number, maker)
+    }
+    11 => {
+      // Someone else then takes the name, and mustn't inherit the leaver's list or recordings.
+      expect clients[by].delete("/me").status() == 204
+      wait(5s)
+      clients[by] = sign_up("member{by}")
+      plain.leave(by)
     }
     else => plain.people[by] = choose_languages(clients[by], edit rng)
   }
@@ -477,34 +489,72 @@ fn choose_languages(client: TestClient, edit rng: random.Rng) -> Person {
   Person { languages, volunteers }
 }
 
-fn expect_same_answers(client: TestClient, who: Int, paths: [Text], plain: Model) {
-  if plain.people[who].volunteers { expect asked_of(client, limit: 200) == plain.asked_of(who) }
-
-  for tip, voices in plain.tips {
-    reply = client.get("{paths[tip]}/closest")
-    match model.served(voices, plain.people[who]) {
-      none => expect reply.status() == 404
-      some(number) => expect reply.int_at("number") == number
-    }
-
-    if model.is_gone(voices) { continue }
-    numbers = List.filled_by(voices.size, number => number)
-    expect outdated(client, paths[tip])
-      == numbers.filter(number => model.is_outdated(voices, number))
+fn expect_same_suggestions(client: TestClient, who: Int, paths: [Text], plain: Model) {
+  if not plain.people[who].volunteers {
+    expect client.get("/suggestions").status() == 403
+    return
   }
+
+  expected = plain.asked_of(who).map(((tip, line)) => (paths[tip], line))
+  for limit in [2, 200] {
+    expect suggested_to(client, limit) == expected.first_items(limit)
+  }
+}
+
+fn expect_same_tip(client: TestClient, person: Person, path: Str, voices: [Voice]) {
+  (reply, played) = (client.get("{path}/closest"), client.get("{path}/closest/audio"))
+  match model.served(voices, person) {
+    none => expect reply.status() == 404 and played.status() == 404
+    some(number) => expect reply.int_at("number") == number and played.body == voices[number].audio
+  }
+
+  shown = client.get(path)
+  if model.is_gone(voices) {
+    expect shown.status() == 404
+    return
+  }
+
+  expect shown.int_at("recordings.size") == voices.size
+  for number, voice in voices {
+    at = "recordings.{number}"
+    expect shown.text_at("{at}.variety") == voice.language
+    expect shown.json_at("{at}.source") == json.encode(voice.source)
+    expect shown.json_at("{at}.outdated") == json.encode(model.is_outdated(voices, number))
+    expect (shown.json_at("{at}.audio") == "null") == voice.is_withdrawn
+  }
+}
+
+fn expect_same_listing(client: TestClient, person: Person, paths: [Text], plain: Model) {
+  listing = client.get("/tips")
+  listed = List.filled_by(listing.int_at("tips.size"), i => {
+    is_served = listing.json_at("tips.{i}.closest") != "null"
+    number = if is_served { some(listing.int_at("tips.{i}.closest.number")) } else { none }
+    ("/tips/{listing.text_at("tips.{i}.id")}", number)
+  })
+
+  var expected = List<(Text, Int?)>()
+  for tip, voices in reverse plain.tips {
+    if not model.is_gone(voices) { expected.push((paths[tip], model.served(voices, person))) }
+  }
+
+  expect listed == expected
 }
 
 test "the service agrees with a plain model" with scenarios {
   set_time_limit(120s)
   var rng = random.new(each(0..20))
   with_server(() => {
-    clients = List.filled_by(6, who => sign_up("member{who}"))
+    var clients = List.filled_by(6, who => sign_up("member{who}"))
     var plain = Model { people: clients.map(client => choose_languages(client, edit rng)) }
     var paths = List<Text>()
-    for step in 0..48 {
-      take_step(clients, edit paths, edit plain, edit rng)
+    for step in 0..60 {
+      take_step(edit clients, edit paths, edit plain, edit rng, "words of step {step}")
       who = step % clients.size
-      expect_same_answers(clients[who], who, paths, plain)
+      expect_same_suggestions(clients[who], who, paths, plain)
+      expect_same_listing(clients[who], plain.people[who], paths, plain)
+      for tip, voices in plain.tips {
+        expect_same_tip(clients[who], plain.people[who], paths[tip], voices)
+      }
     }
   })
 }

@@ -4,8 +4,9 @@
 pub data Person { languages: List<Text> = [], volunteers: Bool = false }
 
 pub data Voice {
-  by: Int,
+  by: Int?,  // None once its maker has left.
   language: Text,
+  audio: Text,
   source: Int?,
   is_corrected: Bool = false,
   is_withdrawn: Bool = false,
@@ -48,10 +49,11 @@ fn Model.gained(self, voices: [Voice], language: Str) -> List<Int> {
     .filter(who => served(voices, @people[who]) is none and @people[who].languages.has(language))
 }
 
-// What a volunteer is asked, in order, as "source to variety: reach = direct + two-step".
-pub fn Model.asked_of(self, asked: Int) -> List<Text> {
-  var lines = List<((Int, Int, Int), Text)>()
-  for voices in @tips {
+// What a volunteer is asked, in order. Each is a tip, and a line that reads
+// "source to variety: reach = direct + two-step".
+pub fn Model.asked_of(self, asked: Int) -> List<(Int, Text)> {
+  var lines = List<((Int, Int, Int), (Int, Text))>()
+  for tip, voices in @tips {
     source = served(voices, @people[asked]) else continue
     for language in @people[asked].languages {
       direct = @gained(voices, language)
@@ -64,11 +66,21 @@ pub fn Model.asked_of(self, asked: Int) -> List<Text> {
       }
 
       line = "{source} to {language}: {reached.size} = {direct.size} + {reached.size - direct.size}"
-      lines.push(((-reached.size, -direct.size, chain(voices, source).size), line))
+      lines.push(((-reached.size, -direct.size, chain(voices, source).size), (tip, line)))
     }
   }
 
   lines.sorted_by(line => line.0).map(line => line.1)
+}
+
+// Their place goes to a new member, who has listed nothing and recorded nothing.
+pub fn Model.leave(edit self, who: Int) {
+  @people[who] = Person {}
+  for edit voices in @tips {
+    for edit voice in voices {
+      if voice.by == who { voice = Voice { ..voice, by: none, is_withdrawn: true } }
+    }
+  }
 }
 
 // These return the status that the service should give. The upload's `source` is ignored.
