@@ -3,6 +3,7 @@
 import cores
 import settings
 import system
+import server/attachments
 import server/auth
 import server/config
 import server/http
@@ -27,6 +28,11 @@ fn sign_in(request: http.SignInRequest) -> auth.SignIn<Text> {
 }
 
 fn main() {
+  serve(attachments.Options { max_bytes_per_owner: 1 << 30, max_files_per_owner: 100_000 })
+}
+
+// `quota` is what each member may store.
+fn serve(quota: attachments.Options) {
   system.private_file_modes()  // so that this machine's other users can't read what it saves
   host = settings.host("HOST") else "127.0.0.1"
   port = settings.port("PORT") else 8080
@@ -34,7 +40,7 @@ fn main() {
 
   // Check the settings first, since opening the data may upgrade it, and that can't be undone.
   http_config.validate(host)
-  with saved_state.Store = database.open() {
+  with saved_state.Store = database.open(saved_state.Options { files: quota }) {
     cores.each(config.core_count(port), _ => {
       http.serve(
         host,

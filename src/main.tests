@@ -586,6 +586,86 @@ test "whatever fails, a correction is saved whole or not at all, and a retry sav
   })
 }
 
+// Each member may store 100 bytes, in four recordings. test/quota.stet fills the real quota.
+fn with_small_quota(scene: fn()) { scenarios.run(serve_small_quota, scene) }
+
+fn serve_small_quota() -> u8 {
+  serve(attachments.Options { max_bytes_per_owner: 100, max_files_per_owner: 4 }) catch e {
+    panic("the server failed: {e}")
+  }
+
+  0
+}
+
+fn is_over_quota(reply: Reply) -> Bool {
+  reply.status() == 403 and reply.text_at("error") == "over_quota"
+}
+
+test "every kind of upload counts against its maker's quota, and nobody else's" with scenarios {
+  with_small_quota(() => {
+    (ana, beto) = (sign_up("ana"), sign_up("beto"))
+    path = share(ana, "quz", "a".repeat(40))
+    expect retell(beto, path, 0, "es", "b".repeat(100)).status() == 201
+    expect retell(ana, path, 0, "ayr", "c".repeat(30)).status() == 201
+    expect is_over_quota(correct(ana, path, 0, "quz", "d".repeat(31)))
+    expect outdated(ana, path) == []
+    expect correct(ana, path, 0, "quz", "d".repeat(30)).status() == 201
+
+    // Outdated recordings still count, and a restart doesn't forget what's used.
+    kill()
+    start([])
+    expect is_over_quota(upload(ana, "/tips?variety=quz", "e"))
+    expect is_over_quota(retell(ana, path, 3, "es", "e"))
+    expect is_over_quota(correct(ana, path, 3, "quz", "e"))
+    expect is_over_quota(retell(beto, path, 3, "es", "e"))
+    expect ana.get("/tips").int_at("tips.size") == 1
+    expect ana.get(path).int_at("recordings.size") == 4
+  })
+}
+
+test "a speaker whose quota is full can withdraw the wrong advice, and then correct it"
+    with scenarios {
+  with_small_quota(() => {
+    (ana, beto) = (sign_up("ana"), sign_up("beto"))
+    path = share(ana, "quz", "a".repeat(100))
+    expect retell(beto, path, 0, "es").status() == 201
+    expect is_over_quota(correct(ana, path, 0, "quz", "b"))
+
+    expect ana.delete("{path}/recordings/0").status() == 204
+    expect correct(ana, path, 0, "quz", "b".repeat(100)).status() == 201
+    expect outdated(ana, path) == [0, 1]
+  })
+}
+
+test "a member's recordings are limited in number, and a refused one takes no room" with scenarios {
+  with_small_quota(() => {
+    (ana, beto) = (sign_up("ana"), sign_up("beto"))
+    expect upload(ana, "/tips?variety=quz", "").status() == 400
+    paths = List.filled_by(4, _ => share(ana, "quz", "a"))
+    refused = retell(ana, paths[0], 0, "es", "b")
+    expect refused.status() == 507 and refused.text_at("error") == "too_many_files"
+    expect retell(beto, paths[0], 0, "es", "b").status() == 201
+
+    expect ana.delete("{paths[3]}/recordings/0").status() == 204
+    expect retell(ana, paths[0], 0, "es", "b").status() == 201
+  })
+}
+
+test "uploads at the same time can't add up to more than the quota" with scenarios {
+  with_small_quota(() => {
+    ana = sign_up("ana")
+    path = share(ana, "quz", "a".repeat(60))
+    replies = simulate(
+      only: [],
+      () => tasks.map_index(3, i => retell(ana, path, 0, "es", "{i}".repeat(30))),
+    )
+
+    expect replies.count(reply => reply.status() == 201) == 1
+    expect replies.count(reply => is_over_quota(reply)) == 2
+    expect ana.get(path).int_at("recordings.size") == 2
+  })
+}
+
 test "an upload that ends after its member has left isn't kept" with scenarios {
   with_server(() => {
     (ana, beto) = (sign_up("ana"), sign_up("beto"))

@@ -1,51 +1,18 @@
-// Checks the built server with real sockets and files, at the largest sizes that it allows. PROGRAM
-// is its path, and URL its address.
+// Checks the built server with real sockets and files, at the largest sizes that it allows.
+// URL is its address.
 import exec
 import json { Json }
 import settings
 import unix
 import web
+import ./built { Recording, join, largest_audio, start, upload, upload_status }
 
-data Login is Json { name: Text, password: Text }
-data Joined is Json { token: Text }
-data Languages is Json { understands: List<Text>, volunteer: Bool }
-data Recording is Json { tip: Text, number: Int, outdated: Bool }
 data Tip is Json { recordings: List<Recording> }
 data Suggestion is Json { record_in: Text, reach: Int }
 data Suggestions is Json { suggestions: List<Suggestion> }
 
-const largest_audio = 32 << 20
-
-// Starts the server, and waits until it says that it's ready.
-fn start() -> exec.Child {
-  program = settings.program("PROGRAM") else panic("PROGRAM isn't set")
-  options = exec.Start { output: :pipe, error: :inherit, overrides: exec.any_environment() }
-  :started(server) = exec.start(program, options) else panic("the server didn't start")
-  if Exec.stream(server, :output)?.next() is none { panic("the server didn't start") }
-  server
-}
-
-fn join(url: Url, name: Str, understands: List<Text>) -> web.Client {
-  var api = web.Client { site: web.site(url) }
-  login = Login { name, password: "a long password" }
-  api.auth = web.bearer_from_secret(api.post_json<Joined>("/join", json.encode(login)).token, url)
-  languages = json.encode(Languages { understands, volunteer: true })
-  _ = api.request("/me/languages", web.Request { method: "PUT", body: :json(languages) })
-  api
-}
-
-fn upload(api: web.Client, path: Url, audio: [u8]) -> Recording {
-  json.decode<Recording>(api.post(path, :bytes("audio/ogg", audio)).body)
-}
-
 fn share_largest_recording(speaker: web.Client, audio: [u8]) -> Text {
-  one_byte_over = audio + [0]
-  sent = speaker.send("/tips?variety=quz", web.Request {
-    method: "POST",
-    body: :bytes("audio/ogg", one_byte_over),
-  })
-
-  if not (sent is :response(refusal) and refusal.status == 413) {
+  if upload_status(speaker, "/tips?variety=quz", audio + [0]) != 413 {
     panic("a recording over the limit wasn't refused")
   }
 
