@@ -7,11 +7,7 @@ import ./tip { Recording, Tip }
 pub fn closest(tip: Tip, understands: [Variety]) -> Size? {
   claim (result is none)
     == every recording in tip.recordings { not can_follow(understands, recording) }
-  claim if result is some(number) {
-    can_follow(understands, tip.recordings[number]) and every other in tip.recordings {
-      if can_follow(understands, other) { tip.recordings[number].retellings <= other.retellings }
-    }
-  }
+  claim if result is some(number) { is_closest(tip, understands, number) }
 
   var best: Size? = none
   for number, recording in tip.recordings {
@@ -28,6 +24,20 @@ pub fn closest(tip: Tip, understands: [Variety]) -> Size? {
 
 pub spec fn can_follow(understands: [Variety], recording: Recording) -> Bool {
   understands.has(recording.variety) and not recording.is_outdated and recording.note is not none
+}
+
+pub spec fn is_closest(tip: Tip, understands: [Variety], number: Int) -> Bool {
+  chosen = tip.recordings.get(number) else return false
+  can_follow(understands, chosen) and every at, other in tip.recordings {
+    if can_follow(understands, other) {
+      (chosen.retellings, place_in(understands, chosen), number)
+        <= (other.retellings, place_in(understands, other), at)
+    }
+  }
+}
+
+spec fn place_in(understands: [Variety], recording: Recording) -> Int {
+  understands.find(recording.variety) else understands.size
 }
 
 fn is_closer(one: Recording, other: Recording, understands: [Variety]) -> Bool {

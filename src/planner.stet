@@ -1,6 +1,6 @@
 // Which retellings a volunteer is asked to record.
 import ./audience { Audience, Reach, is_reached, is_reached_directly }
-import ./closest { can_follow, closest }
+import ./closest { can_follow, closest, is_closest }
 import ./profile { Profile, Variety }
 import ./tip { Tip }
 
@@ -32,6 +32,13 @@ pub fn Planner.suggest(edit self, id: Str, tip: Tip, listed: [Variety]) -> List<
     each.tip == id and listed.has(each.variety) and can_follow(listed, tip.recordings[each.source])
   }
 
+  // The source is their closest recording, and no retelling is asked for twice.
+  claim every each in result {
+    is_closest(tip, listed, each.source)
+      and each.retellings == tip.recordings[each.source].retellings + 1
+  }
+
+  claim result.all_distinct(each => each.variety)
   claim every each in result { is_exact(each.reach, members, told_in(tip), each.variety) }
 
   // Nobody is asked for a recording that has no new listener, or that exists already.
