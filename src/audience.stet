@@ -4,12 +4,25 @@ import ./profile { Profile, Variety }
 
 // Most members share their list of languages with many others, so they're counted in groups.
 pub type Audience { pub readonly members: List<Profile>, sizes: Map<Profile, Int> }
-  claim every member in @members { @sizes.has(member) }
-  claim every group, _ in @sizes { @members.has(group) }
+  // The groups give the same answers as the members would, about routes and about listeners.
+  claim every told: [Variety], variety: Variety, other: Variety {
+    (any group, _ in @sizes { opens(group, told, variety, other) })
+      == any member in @members { opens(member, told, variety, other) }
+  }
   claim every told: [Variety], offered: Set<Variety> {
     size_gained(@sizes.entry_list(), told, offered)
       == @members.count(member => gains(member, told, offered))
   }
+
+// The order of a member's list doesn't affect reach, and sorted lists make fewer groups to count.
+fn group_of(member: Profile) -> Profile {
+  claim result.is_volunteer == member.is_volunteer
+  claim every variety: Variety {
+    result.understands.has(variety) == member.understands.has(variety)
+  }
+
+  Profile { ..member, understands: member.understands.sorted() }
+}
 
 spec fn gains(member: Profile, told: [Variety], offered: Set<Variety>) -> Bool {
   is_left_out(member, told) and any variety in member.understands { offered.has(variety) }
@@ -35,8 +48,14 @@ pub fn Audience.new(members: [Profile]) -> Audience {
 fn Audience.add(edit self, member: Profile) {
   claim @members == old @members + [member]
 
+  group = group_of(member)
   @members.push(member)
-  @sizes[member] = (@sizes.get(member) else 0) + 1
+  @sizes[group] = (@sizes.get(group) else 0) + 1
+  prove @sizes.has(group)
+  prove every earlier, _ in old @sizes { @sizes.has(earlier) }
+  prove every told: [Variety], variety: Variety, other: Variety {
+    opens(group, told, variety, other) == opens(member, told, variety, other)
+  }
 }
 
 // `total` includes `direct`.
@@ -98,7 +117,7 @@ fn Audience.varieties_opened(self, told: [Variety], variety: Variety) -> Set<Var
     invariant every other: Variety {
       opened.has(other)
         == (other == variety
-          or any relay in @members { not _rest.has(relay) and opens(relay, told, variety, other) })
+          or any done, _ in @sizes { not _rest.has(done) and opens(done, told, variety, other) })
     }
 
     if group.is_volunteer and group.understands.has(variety) and not follows_any(group, told) {

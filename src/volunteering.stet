@@ -40,11 +40,7 @@ fn ranked_for(state: State, member: Str) -> List<Suggestion> {
     fail error.forbidden("first volunteer, by PUT /me/languages", code: "not_volunteer")
   }
 
-  // The order of a member's list doesn't affect reach, and sorted lists make fewer groups to count.
-  var members = state.profiles.all().values()
-  for edit each in members { each.understands.sort() }
-
-  var planner = Planner(members), found = List<Suggestion>()
+  var planner = Planner(state.profiles.all().values()), found = List<Suggestion>()
   for row in state.tips.all() {
     found.append(planner.suggest(row.key(), row.value(), profile.understands))
   }
