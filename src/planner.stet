@@ -16,6 +16,35 @@ spec fn is_exact(reach: Reach, members: [Profile], told: [Variety], variety: Var
     and reach.direct == members.count(member => is_reached_directly(member, told, variety))
 }
 
+// The varieties in which a tip can be heard now.
+spec fn heard_in(tip: Tip) -> [Variety] {
+  tip.recordings
+    .filter(each => not each.is_outdated and each.note is not none)
+    .map(each => each.variety)
+}
+
+// Whether a volunteer who listed `listed` could retell the tip in `variety`, for a new listener.
+pub spec fn is_needed(members: [Profile], tip: Tip, listed: [Variety], variety: Variety) -> Bool {
+  listed.has(variety)
+    and tip.recordings.any(recording => can_follow(listed, recording))
+    and members.count(member => is_reached_directly(member, heard_in(tip), variety)) > 0
+}
+
+// How many new listeners the tip would reach in `variety`. This counts members and not routes.
+pub spec fn reach_of(members: [Profile], tip: Tip, variety: Variety) -> Int {
+  members.count(member => is_reached(members, member, heard_in(tip), variety))
+}
+
+// A suggestion asks for a needed retelling that doesn't exist yet, from the volunteer's closest
+// recording, and its counts are exact.
+pub spec fn is_right(each: Suggestion, members: [Profile], tip: Tip, listed: [Variety]) -> Bool {
+  is_needed(members, tip, listed, each.variety)
+    and not heard_in(tip).has(each.variety)
+    and is_closest(tip, listed, each.source)
+    and each.retellings == tip.recordings[each.source].retellings + 1
+    and is_exact(each.reach, members, heard_in(tip), each.variety)
+}
+
 pub fn Planner.new(members: [Profile]) -> Planner {
   claim result.audience.members == members
 
@@ -27,45 +56,28 @@ pub fn Planner.suggest(edit self, id: Str, tip: Tip, listed: [Variety]) -> List<
   spec members = old @audience.members
   claim @audience.members == members
 
-  // They're only asked to work between varieties that they listed, from a current recording.
-  claim every each in result {
-    each.tip == id and listed.has(each.variety) and can_follow(listed, tip.recordings[each.source])
-  }
-
-  // The source is their closest recording, and no retelling is asked for twice.
-  claim every each in result {
-    is_closest(tip, listed, each.source)
-      and each.retellings == tip.recordings[each.source].retellings + 1
-  }
-
+  claim every each in result { each.tip == id and is_right(each, members, tip, listed) }
   claim result.all_distinct(each => each.variety)
-  claim every each in result { is_exact(each.reach, members, told_in(tip), each.variety) }
-
-  // Nobody is asked for a recording that has no new listener, or that exists already.
-  claim every each in result { each.reach.direct > 0 and not told_in(tip).has(each.variety) }
-
-  // No retelling that they could make for a new listener is left out.
-  claim if tip.recordings.any(recording => can_follow(listed, recording)) {
-    every variety in listed {
-      result.any(each => each.variety == variety)
-        or members.count(member => is_reached_directly(member, told_in(tip), variety)) == 0
+  claim every variety in listed {
+    if is_needed(members, tip, listed, variety) {
+      any each in result { each.variety == variety }
     }
   }
 
   source = closest(tip, listed) else return []
   retellings = tip.recordings[source].retellings + 1
   told = told_in(tip)
+  prove every variety: Variety { told.has(variety) == heard_in(tip).has(variety) }
   var found = List<Suggestion>()
   for at, variety in listed {
-    invariant every each in found {
-      each.tip == id and each.source == source and listed.has(each.variety)
-    }
+    invariant every each in found { each.tip == id and is_right(each, members, tip, listed) }
 
     invariant every done in listed[..at] {
       found.any(each => each.variety == done)
-        or members.count(member => is_reached_directly(member, told, done)) == 0
+        or members.count(member => is_reached_directly(member, heard_in(tip), done)) == 0
     }
 
+    proof only_varieties_matter(members, told, heard_in(tip), variety)
     if told.has(variety) { continue }
     if found.any(each => each.variety == variety) { continue }  // They listed it twice.
     reach = @reach(told, variety)
@@ -75,6 +87,24 @@ pub fn Planner.suggest(edit self, id: Str, tip: Tip, listed: [Variety]) -> List<
   }
 
   found
+}
+
+// Reach depends on which varieties a tip is told in, and not on their order or their repeats.
+proof fn only_varieties_matter(
+  members: [Profile],
+  one: [Variety],
+  other: [Variety],
+  variety: Variety,
+) {
+  require every each: Variety { one.has(each) == other.has(each) }
+  claim members.count(member => is_reached_directly(member, one, variety))
+    == members.count(member => is_reached_directly(member, other, variety))
+  claim members.count(member => is_reached(members, member, one, variety))
+    == members.count(member => is_reached(members, member, other, variety))
+
+  prove every member in members {
+    audience.is_left_out(member, one) == audience.is_left_out(member, other)
+  }
 }
 
 fn Planner.reach(edit self, told: List<Variety>, variety: Variety) -> Reach {
