@@ -137,9 +137,16 @@ fn told_in(tip: Tip) -> List<Variety> {
 // with fewer retellings, and otherwise keeps its order.
 pub fn rank(edit suggestions: List<Suggestion>) {
   claim is_permutation(suggestions, old suggestions)
-  claim every at in 1..suggestions.size {
-    suggestions[at - 1].reach.total >= suggestions[at].reach.total
-  }
+  claim is_ranked(suggestions)
 
   suggestions.sort_by(each => (-each.reach.total, -each.reach.direct, each.retellings))
+}
+
+pub spec fn is_ranked(suggestions: [Suggestion]) -> Bool {
+  every at, later in suggestions {
+    every earlier in suggestions[..at] {
+      (earlier.reach.total, earlier.reach.direct, later.retellings)
+        >= (later.reach.total, later.reach.direct, earlier.retellings)
+    }
+  }
 }

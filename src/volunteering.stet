@@ -3,7 +3,8 @@ import error
 import json { Json }
 import server/http { Request, SignedIn }
 import server/verbs { Verbs }
-import ./planner { Planner, Suggestion, rank }
+import ./planner { Planner, Suggestion, is_needed, is_ranked, is_right, rank, reach_of }
+import ./profile { Profile, Variety }
 import ./state { database, State }
 import ./views { PageSize, RecordingView }
 
@@ -29,23 +30,90 @@ data Suggestions is Json { suggestions: List<SuggestionView> }
 
 fn list_suggestions(caller: SignedIn<Text>, request: Request, wanted: Wanted) -> Suggestions {
   database.read(request, state => {
-    best = ranked_for(state, caller.id)
-    Suggestions { suggestions: best.first_items(wanted.limit).map(each => view(state, each)) }
+    best = best_for(state, caller.id, wanted.limit)
+    Suggestions { suggestions: best.map(each => view(state, each)) }
   })
 }
 
-fn ranked_for(state: State, member: Str) -> List<Suggestion> {
-  profile = state.profile_of(member)
-  if not profile.is_volunteer {
+// Returns the `limit` suggestions that reach the most new listeners.
+fn best_for(state: State, member: Str, limit: PageSize) -> List<Suggestion> {
+  spec profile = state.profiles.row(member) else Profile {}
+  spec listed = profile.understands
+  claim succeeds == profile.is_volunteer
+  claim if succeeds { result.size <= limit and are_right(result, state, listed) }
+  claim if succeeds { is_ranked(result) }
+
+  // A needed retelling is only left out of a full list, in which nothing reaches fewer listeners.
+  claim if succeeds {
+    every id: Text, variety: Variety {
+      if state.tips.row(id) is some(tip)
+          and is_needed(members_of(state), tip, listed, variety)
+          and not asks_for(result, id, variety) {
+        result.size == limit and every each in result {
+          each.reach.total >= reach_of(members_of(state), tip, variety)
+        }
+      }
+    }
+  }
+
+  Profile { understands, is_volunteer } = state.profile_of(member)
+  if not is_volunteer {
     fail error.forbidden("first volunteer, by PUT /me/languages", code: "not_volunteer")
+  }
+
+  var found = all_for(state, understands)
+  rank(edit found)
+  spec ranked = found
+  found.truncate(limit)
+  prove every cut in ranked {
+    asks_for(found, cut.tip, cut.variety)
+      or (found.size == limit and every each in found { each.reach.total >= cut.reach.total })
+  }
+
+  prove every cut in ranked {
+    state.tips.row(cut.tip) is some(tip)
+      and cut.reach.total == reach_of(members_of(state), tip, cut.variety)
+  }
+
+  found
+}
+
+// One list of languages for each member who has saved one.
+spec fn members_of(state: State) -> [Profile] { state.profiles.entries().map(entry => entry.1) }
+
+// Each is right for the tip that it names, and no retelling is asked for twice.
+spec fn are_right(suggestions: [Suggestion], state: State, listed: [Variety]) -> Bool {
+  suggestions.all_distinct(each => (each.tip, each.variety)) and every each in suggestions {
+    state.tips.row(each.tip) is some(tip) and is_right(each, members_of(state), tip, listed)
+  }
+}
+
+spec fn asks_for(suggestions: [Suggestion], id: Str, variety: Variety) -> Bool {
+  any each in suggestions { each.tip == id and each.variety == variety }
+}
+
+fn all_for(state: State, listed: [Variety]) -> List<Suggestion> {
+  claim are_right(result, state, listed)
+  claim every id: Text, variety: Variety {
+    if state.tips.row(id) is some(tip) and is_needed(members_of(state), tip, listed, variety) {
+      asks_for(result, id, variety)
+    }
   }
 
   var planner = Planner(state.profiles.all().values()), found = List<Suggestion>()
   for row in state.tips.all() {
-    found.append(planner.suggest(row.key(), row.value(), profile.understands))
+    invariant planner.audience.members == members_of(state)
+    invariant are_right(found, state, listed)
+    invariant every each in found { not _rest.rows_left().has(each.tip) }
+    invariant every id: Text, variety: Variety {
+      if state.tips.row(id) is some(tip) and is_needed(members_of(state), tip, listed, variety) {
+        _rest.rows_left().has(id) or asks_for(found, id, variety)
+      }
+    }
+
+    found.append(planner.suggest(row.key(), row.value(), listed))
   }
 
-  rank(edit found)
   found
 }
 
