@@ -2,7 +2,7 @@
 import error
 import server/saved_state { Tx }
 import server/store
-import ./profile { Profile }
+import ./profile { Profile, Variety }
 import ./tip { Recording, Tip }
 
 // `voices` finds the tips that hold a member's audio.
@@ -32,6 +32,15 @@ pub fn State.tip(self, id: Str) -> Tip { error.found(@tips.get(id)) }
 
 pub fn State.recording(self, id: Str, number: Int) -> Recording {
   error.found(@tip(id).recordings.get(number))
+}
+
+// Claims read the tables through these, so that they share no slip with the code above.
+pub spec fn State.listed_by(self, member: Str) -> [Variety] {
+  if @profiles.row(member) is some(saved) { saved.understands } else { [] }
+}
+
+pub spec fn State.recording_at(self, id: Str, number: Int) -> Recording? {
+  (try @tips.row(id)).recordings.get(number)
 }
 
 // Saves a tip after a withdrawal, or removes it if none of its audio is left.

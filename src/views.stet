@@ -22,7 +22,19 @@ pub data RecordingView {
 
 pub RecordingView is Json { writes_null = true }
 
+// The view names the right recording, and tells the truth about its chain.
+pub spec fn shows(view: RecordingView, tip_id: Str, number: Int, shown: Recording) -> Bool {
+  view.tip == tip_id
+    and view.number == number
+    and view.variety == shown.variety
+    and view.source == shown.source
+    and view.retellings == shown.retellings
+    and view.outdated == shown.is_outdated
+}
+
 pub fn recording(tip_id: Str, number: Int, shown: Recording) -> RecordingView {
+  claim shows(result, tip_id, number, shown)
+
   RecordingView {
     tip: tip_id,
     number,

@@ -29,17 +29,33 @@ data SuggestionView {
 data Suggestions is Json { suggestions: List<SuggestionView> }
 
 fn list_suggestions(caller: SignedIn<Text>, request: Request, wanted: Wanted) -> Suggestions {
-  database.read(request, state => {
-    best = best_for(state, caller.id, wanted.limit)
-    Suggestions { suggestions: best.map(each => view(state, each)) }
-  })
+  database.read(request, state => suggestions_for(state, caller.id, wanted.limit))
+}
+
+fn suggestions_for(state: State, member: Str, limit: PageSize) -> Suggestions {
+  claim succeeds == (state.profiles.row(member)?.is_volunteer == true)
+  claim if succeeds {
+    best = best_for(state, member, limit)
+    result.suggestions.size == best.size
+      and every at, each in best { shows_suggestion(result.suggestions[at], state, each) }
+  }
+
+  Suggestions { suggestions: best_for(state, member, limit).map(each => view(state, each)) }
+}
+
+spec fn shows_suggestion(shown: SuggestionView, state: State, suggestion: Suggestion) -> Bool {
+  source = state.recording_at(suggestion.tip, suggestion.source) else return false
+  views.shows(shown.source, suggestion.tip, suggestion.source, source)
+    and shown.record_in == suggestion.variety
+    and shown.reach == suggestion.reach.total
+    and shown.direct == suggestion.reach.direct
+    and shown.direct + shown.two_step == shown.reach
 }
 
 // Returns the `limit` suggestions that reach the most new listeners.
 fn best_for(state: State, member: Str, limit: PageSize) -> List<Suggestion> {
-  spec profile = state.profiles.row(member) else Profile {}
-  spec listed = profile.understands
-  claim succeeds == profile.is_volunteer
+  spec listed = state.listed_by(member)
+  claim succeeds == (state.profiles.row(member)?.is_volunteer == true)
   claim if succeeds { result.size <= limit and are_right(result, state, listed) }
   claim if succeeds { is_ranked(result) }
 
@@ -118,6 +134,9 @@ fn all_for(state: State, listed: [Variety]) -> List<Suggestion> {
 }
 
 fn view(state: State, suggestion: Suggestion) -> SuggestionView {
+  claim succeeds == (state.recording_at(suggestion.tip, suggestion.source) is not none)
+  claim if succeeds { shows_suggestion(result, state, suggestion) }
+
   Suggestion { tip, source, variety, reach, .. } = suggestion
   SuggestionView {
     source: views.recording(tip, source, state.recording(tip, source)),
