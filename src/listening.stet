@@ -4,9 +4,9 @@ import json { Json }
 import server/attachments
 import server/http { Request, SignedIn }
 import server/verbs { Verbs }
-import ./closest { closest }
+import ./closest { can_follow, closest, is_closest }
 import ./state { database, State }
-import ./tip { Recording }
+import ./tip { Recording, VoiceNote }
 import ./views { PageSize, RecordingView, TipSummary, TipView }
 
 pub fn add_routes(edit router: http.Router<Text>) {
@@ -37,13 +37,41 @@ fn show_tip(_: SignedIn<Text>, request: Request, id: Str) -> TipView {
 }
 
 fn show_closest(caller: SignedIn<Text>, request: Request, id: Str) -> RecordingView {
-  (number, recording) = database.read(request, state => served_to(state, caller.id, id))
+  database.read(request, state => closest_view(state, caller.id, id))
+}
+
+fn closest_view(state: State, member: Str, id: Str) -> RecordingView {
+  claim succeeds == can_be_served(state, member, id)
+  claim if succeeds {
+    state.tips.row(id) is some(tip)
+      and is_closest(tip, state.listed_by(member), result.number)
+      and views.shows(result, id, result.number, tip.recordings[result.number])
+  }
+
+  (number, recording) = served_to(state, member, id)
   views.recording(id, number, recording)
 }
 
 fn play_closest(caller: SignedIn<Text>, edit out: http.Stream, request: Request, id: Str) {
-  (_, recording) = database.read(request, state => served_to(state, caller.id, id))
-  send_audio(request, recording, edit out)
+  note = database.read(request, state => closest_note(state, caller.id, id))
+  send_audio(request, note, edit out)
+}
+
+fn closest_note(state: State, member: Str, id: Str) -> VoiceNote {
+  claim succeeds == can_be_served(state, member, id)
+  claim if succeeds {
+    state.tips.row(id) is some(tip) and any number, recording in tip.recordings {
+      is_closest(tip, state.listed_by(member), number) and recording.note == result
+    }
+  }
+
+  (_, recording) = served_to(state, member, id)
+  note_of(recording)
+}
+
+spec fn can_be_served(state: State, member: Str, id: Str) -> Bool {
+  state.tips.row(id) is some(tip)
+    and any recording in tip.recordings { can_follow(state.listed_by(member), recording) }
 }
 
 // The refusal tells a listener whether what they may have heard before has been corrected.
@@ -65,7 +93,6 @@ fn served_to(state: State, member: Str, id: Str) -> (Size, Recording) {
 
 data Playback is http.Query { even_if_outdated: Bool = false }
 
-// A link that was saved before a correction mustn't go on playing the old advice.
 fn play(
   _: SignedIn<Text>,
   edit out: http.Stream,
@@ -74,15 +101,32 @@ fn play(
   number: Int,
   playback: Playback,
 ) {
-  recording = database.read(request, state => state.recording(id, number))
+  note = database.read(request, state => note_at(state, id, number, playback))
+  send_audio(request, note, edit out)
+}
+
+// A link that was saved before a correction mustn't go on playing the old advice.
+fn note_at(state: State, id: Str, number: Int, playback: Playback) -> VoiceNote {
+  spec named = state.recording_at(id, number)
+  claim succeeds
+    == (named is some(recording)
+      and recording.note is not none
+      and (playback.even_if_outdated or not recording.is_outdated))
+  claim if succeeds { named?.note == result }
+
+  recording = state.recording(id, number)
   if recording.is_outdated and not playback.even_if_outdated {
     fail error.new(410, "that recording is outdated by a correction", code: "outdated")
   }
 
-  send_audio(request, recording, edit out)
+  note_of(recording)
 }
 
-fn send_audio(request: Request, recording: Recording, edit out: http.Stream) {
-  note = recording.note else fail error.new(410, "that recording was withdrawn", code: "withdrawn")
+fn note_of(recording: Recording) -> VoiceNote {
+  recording.note else fail error.new(410, "that recording was withdrawn", code: "withdrawn")
+}
+
+// This also answers If-None-Match and If-Range, so it has to come after the checks above.
+fn send_audio(request: Request, note: VoiceNote, edit out: http.Stream) {
   attachments.show(request, database.upload_folder(), note.file, note.media_type, edit out)
 }
