@@ -4,7 +4,10 @@ import random
 import tasks
 import server/access_test { Customer }
 import server/request_search
-import server/scenarios { Reply, TestClient, anonymous, as_user, day, kill, start, wait }
+import server/scenarios {
+  Reply, TestClient, anonymous, as_user, checkpoint, count_files_containing, day, kill, start, wait,
+}
+import server/two_worlds
 import ./model { Model, Person, Voice }
 
 fn with_server(scene: fn()) { scenarios.run(main, scene) }
@@ -709,6 +712,67 @@ test "each route keeps members apart" with scenarios {
     :shared("/tips/*"),
     :shared_reply("GET /suggestions"),
   ])
+}
+
+// Shares a tip in Quechua, retells it, and corrects the retelling.
+fn record_a_tip(client: TestClient) {
+  path = share(client, "quz", "words")
+  expect retell(client, path, 0, "es").status() == 201
+  expect correct(client, path, 1, "es").status() == 201
+}
+
+test "a member who doesn't volunteer can't tell anything about another's languages" with scenarios {
+  set_time_limit(120s)
+  two_worlds.run(with_server, worlds => {
+    (ana, beto, celia) = (member("ana", ["quz", "es"]), sign_up("beto"), sign_up("celia"))
+    record_a_tip(beto)
+    _ = worlds.secretly(
+      owner: beto,
+      outsiders: [ana, celia, anonymous()],
+      () => list_languages(beto, ["quy", "es"], volunteer: true),
+    )
+
+    for outsider in [ana, celia] { record_a_tip(outsider) }
+  })
+}
+
+// A suggestion's reach counts members by their languages, so a volunteer does learn how many.
+test "a volunteer can't tell which member has which list" with scenarios {
+  set_time_limit(120s)
+  two_worlds.run(with_server, worlds => {
+    (beto, celia) = (sign_up("beto"), sign_up("celia"))
+    dora = member("dora", ["quz", "ayr", "quy", "es"], volunteer: true)
+    for speaker in [beto, celia] { record_a_tip(speaker) }
+    _ = worlds.secretly_either(
+      owner: beto,
+      outsiders: [dora],
+      () => list_for_pair(beto, celia),
+      () => list_for_pair(celia, beto),
+    )
+
+    record_a_tip(dora)
+    expect asked_of(dora) == List.filled(3, "0 to quy: 2 = 1 + 1")
+  })
+}
+
+fn list_for_pair(relay: TestClient, listener: TestClient) -> Reply {
+  expect list_languages(relay, ["quy", "en"], volunteer: true).status() == 200
+  list_languages(listener, ["en"])
+}
+
+test "a member's languages stay out of the log, and are erased when they leave" with scenarios {
+  with_server(() => {
+    since = checkpoint()
+    ana = member("ana", ["quz", "rare-variety"], volunteer: true)
+    expect list_languages(ana, ["rare-variety", "Rare-Variety"]).status() == 400
+    expect asked_of(ana) == []
+    expect since.places_reached("rare-variety") == [] and since.places_reached("Rare-Variety") == []
+    expect count_files_containing("rare-variety") > 0
+
+    expect ana.delete("/me").status() == 204
+    wait(day)
+    expect count_files_containing("rare-variety") == 0
+  })
 }
 
 test "no sequence of requests breaks a rule" (seed: request_search.Seed) with scenarios {
