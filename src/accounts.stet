@@ -45,10 +45,13 @@ fn leave(caller: SignedIn<Text>, request: Request) -> Response {
   members.delete_account(request, caller, password, database, password_grace: 600s)
 }
 
-data Languages is Json { understands: Varieties, volunteer: Bool = false }
+pub data Languages { understands: Varieties, volunteer: Bool = false }
+pub Languages is Json
 
-fn show_languages(caller: SignedIn<Text>) -> Languages {
-  Profile { understands, is_volunteer } = database.state().profile_of(caller.id)
+fn show_languages(caller: SignedIn<Text>) -> Languages { languages_of(database.state(), caller.id) }
+
+pub fn languages_of(state: State, member: Str) -> Languages {
+  Profile { understands, is_volunteer } = state.profile_of(member)
   Languages { understands, volunteer: is_volunteer }
 }
 

@@ -17,30 +17,35 @@ pub fn add_routes(edit router: http.Router<Text>) {
   router.stream("GET /tips/:id/recordings/:number/audio", play)
 }
 
-data Wanted is http.Query { from: Text = "", limit: PageSize = 50 }
+pub data Wanted { from: Text = "", limit: PageSize = 50 }
+Wanted is http.Query
 
-data TipPage { tips: List<TipSummary>, next: Text? }
+pub data TipPage { tips: List<TipSummary>, next: Text? }
 TipPage is Json { writes_null = true }
 
 fn list_tips(caller: SignedIn<Text>, request: Request, wanted: Wanted) -> TipPage {
-  database.read(request, state => {
-    understands = state.profile_of(caller.id).understands
-    page = state.tips.all()
-      .reversed()
-      .page(wanted.from, wanted.limit, (id, tip) => views.summary(id, tip, understands))
-    TipPage { tips: page.items, next: page.next }
-  })
+  database.read(request, state => tips_for(state, caller.id, wanted))
+}
+
+pub fn tips_for(state: State, member: Str, wanted: Wanted) -> TipPage {
+  understands = state.profile_of(member).understands
+  page = state.tips.all()
+    .reversed()
+    .page(wanted.from, wanted.limit, (id, tip) => views.summary(id, tip, understands))
+  TipPage { tips: page.items, next: page.next }
 }
 
 fn show_tip(_: SignedIn<Text>, request: Request, id: Str) -> TipView {
-  database.read(request, state => views.whole_tip(id, state.tip(id)))
+  database.read(request, state => tip_view(state, id))
 }
+
+pub fn tip_view(state: State, id: Str) -> TipView { views.whole_tip(id, state.tip(id)) }
 
 fn show_closest(caller: SignedIn<Text>, request: Request, id: Str) -> RecordingView {
   database.read(request, state => closest_view(state, caller.id, id))
 }
 
-fn closest_view(state: State, member: Str, id: Str) -> RecordingView {
+pub fn closest_view(state: State, member: Str, id: Str) -> RecordingView {
   claim succeeds == can_be_served(state, member, id)
   claim if succeeds {
     state.tips.row(id) is some(tip)
@@ -57,7 +62,7 @@ fn play_closest(caller: SignedIn<Text>, edit out: http.Stream, request: Request,
   send_audio(request, note, edit out)
 }
 
-fn closest_note(state: State, member: Str, id: Str) -> VoiceNote {
+pub fn closest_note(state: State, member: Str, id: Str) -> VoiceNote {
   claim succeeds == can_be_served(state, member, id)
   claim if succeeds {
     state.tips.row(id) is some(tip) and any number, recording in tip.recordings {
@@ -91,7 +96,8 @@ fn served_to(state: State, member: Str, id: Str) -> (Size, Recording) {
   fail error.new(404, "this tip isn't in any of your languages yet", code: "not_retold")
 }
 
-data Playback is http.Query { even_if_outdated: Bool = false }
+pub data Playback { even_if_outdated: Bool = false }
+Playback is http.Query
 
 fn play(
   _: SignedIn<Text>,
@@ -106,7 +112,7 @@ fn play(
 }
 
 // A link that was saved before a correction mustn't go on playing the old advice.
-fn note_at(state: State, id: Str, number: Int, playback: Playback) -> VoiceNote {
+pub fn note_at(state: State, id: Str, number: Int, playback: Playback) -> VoiceNote {
   spec named = state.recording_at(id, number)
   claim succeeds
     == (named is some(recording)

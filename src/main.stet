@@ -11,6 +11,7 @@ import server/members
 import server/saved_state
 import ./accounts
 import ./listening
+import ./privacy
 import ./recording
 import ./state { database }
 import ./volunteering

@@ -1,0 +1,59 @@
+// Proves that a member's languages make no difference to what anyone else is shown or played.
+// Nothing calls this code. GET /suggestions is left out, since its job is to count members by their
+// languages, and main.tests checks that it doesn't tell who they are.
+import error
+import ./accounts { Languages }
+import ./listening { Playback, TipPage, Wanted }
+import ./profile { Profile }
+import ./state { State }
+import ./tip { VoiceNote }
+import ./views { RecordingView, TipView }
+
+// The other GET routes that read the stored data, with their inputs. Add a case for each new one.
+pub type Get =
+  | languages
+  | tips(Wanted)
+  | tip(id: Text)
+  | closest(id: Text)
+  | closest_audio(id: Text)
+  | audio(id: Text, number: Int, playback: Playback)
+
+type Outcome =
+  | languages(Languages)
+  | tips(TipPage)
+  | tip(TipView)
+  | recording(RecordingView)
+  | audio(VoiceNote)
+  | refused(error.Error)
+
+fn outcome_of(state: State, viewer: Str, get: Get) -> Outcome {
+  reply_to(state, viewer, get) catch refusal { :refused(refusal) }
+}
+
+fn reply_to(state: State, viewer: Str, get: Get) -> Outcome {
+  match get {
+    :languages => :languages(accounts.languages_of(state, viewer))
+    :tips(wanted) => :tips(listening.tips_for(state, viewer, wanted))
+    :tip(id) => :tip(listening.tip_view(state, id))
+    :closest(id) => :recording(listening.closest_view(state, viewer, id))
+    :closest_audio(id) => :audio(listening.closest_note(state, viewer, id))
+    :audio(id, number, playback) => :audio(listening.note_at(state, id, number, playback))
+  }
+}
+
+// Saving or changing another member's list alters no reply, and no refusal.
+pub fn hides_languages(
+  edit state: State,
+  viewer: Str,
+  get: Get,
+  other: Str,
+  listed: Profile,
+) -> ProofOnly<Bool> fails nothing {
+  claim result
+
+  if viewer == other { return proof_only(true) }
+  before = outcome_of(state, viewer, get)
+  state.profiles.put(other, listed)
+  after = outcome_of(state, viewer, get)
+  proof_only(identical(before, after))
+}
