@@ -5,7 +5,8 @@ import tasks
 import server/access_test { Customer }
 import server/request_search
 import server/scenarios {
-  Reply, TestClient, anonymous, as_user, checkpoint, count_files_containing, day, kill, start, wait,
+  Reply, TestClient, anonymous, as_user, becomes_true, checkpoint, count_files_containing, day,
+  kill, power_loss, start, wait,
 }
 import server/two_worlds
 import ./model { Model, Person, Voice }
@@ -559,6 +560,28 @@ test "the service agrees with a plain model" with scenarios {
         expect_same_tip(clients[who], plain.people[who], paths[tip], voices)
       }
     }
+  })
+}
+
+test "a tip, a retelling and a withdrawal each outlast a power loss just after the reply"
+    with scenarios {
+  with_server(() => {
+    (ana, beto) = (sign_up("ana"), member("beto", ["quz", "es"]))
+    path = share(ana, "quz", "in Quechua")
+    power_loss()
+    start([])
+    expect beto.get("{path}/closest/audio").body == "in Quechua"
+
+    expect retell(beto, path, 0, "es", "in Spanish").status() == 201
+    power_loss()
+    start([])
+    expect count_files_containing("in Quechua") == 1
+
+    expect ana.delete("{path}/recordings/0").status() == 204
+    power_loss()
+    start([])
+    expect beto.get("{path}/closest/audio").body == "in Spanish"
+    expect becomes_true(1m, () => count_files_containing("in Quechua") == 0)
   })
 }
 

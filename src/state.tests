@@ -47,6 +47,17 @@ test "a recording keeps its place" {
   var relabeled = Tip(spoken("ana", "quz"))
   _ = relabeled.retell(0, Upload { ..spoken("beto", "es"), variety: "ayr" })
   expect not may_replace("beto", retold_tip(), relabeled)
+
+  // These two differ only in the source of the last retelling.
+  var far = retold_tip(), near = retold_tip()
+  _ = far.retell(1, spoken("beto", "ayr"))
+  _ = near.retell(0, spoken("beto", "ayr"))
+  expect not may_replace("beto", far, near)
+}
+
+test "nobody swaps a recording's audio, which would get round a correction" {
+  swapped = Tip(Upload { ..spoken("ana", "quz"), note: spoken("beto", "quz").note })
+  expect not may_replace(each("ana", "beto"), Tip(spoken("ana", "quz")), swapped)
 }
 
 test "an outdated recording stays outdated" {
