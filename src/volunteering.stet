@@ -81,6 +81,8 @@ fn best_for(state: State, member: Str, limit: PageSize) -> List<Suggestion> {
   rank(edit found)
   spec ranked = found
   found.truncate(limit)
+
+  // Whatever was cut ranked below all that's kept, and its rank came from its true reach.
   prove every cut in ranked {
     asks_for(found, cut.tip, cut.variety)
       or (found.size == limit and every each in found { each.reach.total >= cut.reach.total })
@@ -119,6 +121,8 @@ fn all_for(state: State, listed: [Variety]) -> List<Suggestion> {
   var planner = Planner(state.profiles.all().values()), found = List<Suggestion>()
   for row in state.tips.all() {
     invariant planner.audience.members == members_of(state)
+
+    // What's found is right and complete for the tips so far, and has nothing of the tips to come.
     invariant are_right(found, state, listed)
     invariant every each in found { not _rest.rows_left().has(each.tip) }
     invariant every id: Text, variety: Variety {
