@@ -5,6 +5,12 @@
   doesn't. They could retell the tip today, so the suggested recording would open no route, and
   counting it would ask people for recordings that nobody needs. A route counts when the suggested
   recording is what lets the other volunteer understand the tip.
+- **May a volunteer work out someone's languages from the counts?** Here they can. The spec asks for
+  each suggestion's reach, which counts members by their languages, and anyone may volunteer. No
+  reply names who was counted, but in a small group, or by watching a count change as a neighbor
+  joins, a volunteer could tell. Hiding that would take rounded counts, or approved volunteers.
+- **Should a full quota hold up a correction?** Here it does, until the speaker withdraws something,
+  which may be the wrong recording itself. Its retellings stay current in the meantime.
 - **Who keeps out a wrong or harmful recording?** The spec names no moderator. Anyone may join and
   record, and only the member who made a recording can correct or withdraw it.
 - **Do neighboring varieties count as understood?** Here they don't: someone who lists only `quz`
@@ -19,9 +25,10 @@
 5. A suggestion's reach counts each new listener once, however many routes lead to them, and the
    suggestion that reaches the most comes first.
 6. A recording that the service has accepted isn't lost, and keeps its place in its chain.
+7. My list of languages is shown only to me. Volunteers see only counts of members.
 
 ## Other rules
-- Every member may hear every tip. A member's list of languages is shown only to them.
+- Every member may hear every tip.
 - A variety is any tag of up to 35 lower-case letters, digits and hyphens that starts with a letter
   and doesn't end in a hyphen. A member lists at most 20.
 - A member's list limits what they're asked and served, and not what they may upload.
@@ -41,7 +48,9 @@
   withdrawn recording can't be retold, but can still be corrected.
 - A member who leaves has all of their recordings withdrawn. A tip with no audio left is removed.
 - Audio is stored as it was sent, and isn't checked to be sound. It's 1 byte to 32 MiB, and a title
-  is at most 120 characters. A member may store 1 GiB, in 100,000 recordings.
+  is at most 120 characters.
+- A member may store 1 GiB, in 100,000 recordings. Outdated ones count until they're withdrawn. Past
+  that, an upload gets 403 `over_quota` or 507 `too_many_files`.
 - A tip holds 1,000 retellings, at most 100 of them from one member, and 99 corrections by its
   speaker. Outdated and withdrawn ones count. Past that, an upload gets 409 `tip_full`.
 - A `Range` request for audio is honored only along with `If-Range`, as when a download is resumed.

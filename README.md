@@ -59,26 +59,61 @@ An upload's body is the audio, with an `audio/…` Content-Type. Its query has t
 
 ## What's proved
 
-- A listener's closest recording is current and in a variety that they listed, and no such recording
-  has fewer retellings behind it. One is found whenever there is one.
+**Chains and corrections**
 - Every chain leads back to an original, and its count of retellings is exact.
 - A correction marks the old recording and all of its descendants outdated, and no other. No current
   recording descends from an outdated one.
 - No route changes another member's languages, adds or removes audio in another's name, outdates
   anything but the caller's recordings and their descendants, or makes an outdated recording current
-  again. These rest on the store's library, and are also checked at every save.
-- A suggestion goes from a current recording in a variety that the volunteer listed, to another that
-  they listed. It has a new listener, and no variety that would have one is left out.
+  again. These are also checked at every save.
+
+**Listening**
+- The recording that `…/closest` shows, and the audio that `…/closest/audio` picks, is current and in
+  a variety that the listener listed, and no such recording has fewer retellings behind it. A tie
+  goes to the variety listed first, and then to the earlier recording. They're refused only if
+  there's none.
+- A link to a recording gives that recording's audio, unless it's withdrawn, or it's outdated and
+  `even_if_outdated` wasn't asked for.
+
+**Suggestions,** from all the saved lists and tips to the reply
+- Every volunteer gets a list, and nobody else does.
+- Each suggestion goes from the volunteer's closest recording of the tip that it names, to another
+  variety that they listed. That retelling has a new listener, doesn't exist yet, and is in the list
+  only once.
 - Its reach is exactly the number of members whom it newly reaches in one step or two, each counted
-  once. Ranking puts the largest reach first.
+  once. `direct` is exact too, and `two_step` is the rest.
+- The largest reach comes first, then the most direct listeners, then the fewest retellings.
+- There are at most `limit`. A retelling that the volunteer could make for a new listener is left
+  out only if the list is full, and nothing in it reaches fewer.
+
+**A member's languages**
+- They make no difference to what another member gets from `GET /me/languages` or any `GET` under
+  `/tips`, even in a refusal. That covers the six routes listed in src/privacy.stet, and says nothing
+  of timing. It leaves out suggestions, whose counts do depend on them (see NOTES.md).
+
+**Where the proofs stop.** They take the store's library at its word, and are about calls that
+return, so they don't rule out a panic or a time limit. Those about replies end at the value that a
+handler is given to send. Of a recording that's shown, they cover its tip, number, variety, source,
+retellings and whether it's outdated.
 
 ## What's only tested
 
-- That the routes give those functions the right member, tip and lists, and send their answers, and
-  how ties are broken. Random histories are compared with a plain model.
-- Sign-in, the size limits, the 410 for old audio, and the removal of a member's recordings when they
-  leave. A member's storage quota is the library's, and isn't tested here.
-- That accepted recordings survive crashes, power losses, full disks and simultaneous uploads.
+- That each handler passes on the right member and inputs, and sends the answer. Random histories,
+  in which members also leave, are compared with a plain model. That also covers `GET /tips` and
+  `GET /tips/:id`, and that tied suggestions go by the older tip and then the volunteer's list.
+- That a saved copy (`If-None-Match`) or a resumed download (`Range` and `If-Range`) gets the whole
+  correction or a refusal, and that caches are told to ask before each use.
+- That uploads' replies give away nothing of another member's languages, and that suggestions don't
+  tell which member has which list. Those tests run the server twice with different lists, and
+  compare what every route tells the others. Another checks that a list isn't logged, and is gone
+  from the disk a day after its member leaves.
+- A member's quota, which the library checks at each upload. The 1 GiB is filled through the built
+  program, on a machine with 2 GiB of free disk. The limit on the number of recordings is tested at
+  four, and not at 100,000.
+- Sign-in, the size limits, each refusal's status and code, and the removal of a member's recordings
+  when they leave.
+- That accepted recordings survive crashes, power losses and simultaneous uploads, and that a
+  correction is saved whole or not at all, even on a full disk.
 - The largest recording and the longest chain, through the built program.
 
 Suggestions look at every tip. By hand, with 3,000 members, 10,000 tips and 12 varieties, they took
