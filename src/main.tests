@@ -437,6 +437,26 @@ test "a two-step route puts a suggestion first, and the next volunteer then fini
   })
 }
 
+test "a volunteer isn't asked to retell a tip that has no room for them" with scenarios {
+  with_server(() => {
+    (ana, _) = (sign_up("ana"), member("dora", ["ayr"]))
+    beto = member("beto", ["quz", "ayr"], volunteer: true)
+    celia = member("celia", ["quz", "ayr"], volunteer: true)
+    path = share(ana, "quz", "words")
+    for _ in 0..99 { expect retell(beto, path, 0, "es").status() == 201 }
+    expect asked_of(beto) == ["0 to ayr: 1 = 1 + 0"]
+
+    expect retell(beto, path, 0, "es").status() == 201
+    expect retell(beto, path, 0, "ayr").text_at("error") == "tip_full"
+    expect asked_of(beto) == []
+    expect asked_of(celia) == ["0 to ayr: 1 = 1 + 0"]
+
+    // The full tip takes no place in the list, though it's older and would reach as many.
+    newer = share(ana, "quz", "more words")
+    expect suggested_to(beto, 1) == [(newer, "0 to ayr: 1 = 1 + 0")]
+  })
+}
+
 const few_varieties: List<Text> = ["quz", "quy", "ayr", "es"]
 
 // Has one member do something, in both the service and the model. `paths` has each tip's path.
