@@ -58,6 +58,7 @@ fn best_for(state: State, member: Str, limit: PageSize) -> List<Suggestion> {
   claim succeeds == (state.profiles.row(member)?.is_volunteer == true)
   claim if succeeds { result.size <= limit and are_right(result, state, listed) }
   claim if succeeds { is_ranked(result) }
+  claim if succeeds { would_be_accepted(result, state, member) }
 
   // A needed retelling is only left out of a full list, in which nothing reaches fewer listeners.
   claim if succeeds {
@@ -103,6 +104,13 @@ spec fn members_of(state: State) -> [Profile] { state.profiles.entries().map(ent
 spec fn are_right(suggestions: [Suggestion], state: State, listed: [Variety]) -> Bool {
   suggestions.all_distinct(each => (each.tip, each.variety)) and every each in suggestions {
     state.tips.row(each.tip) is some(tip) and is_right(each, members_of(state), tip, listed)
+  }
+}
+
+// Nobody is asked for a retelling that its tip would then refuse, for whatever reason.
+spec fn would_be_accepted(suggestions: [Suggestion], state: State, member: Str) -> Bool {
+  every each in suggestions {
+    state.tips.row(each.tip) is some(tip) and tip.refusal_to_retell(each.source, member) is none
   }
 }
 
