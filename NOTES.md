@@ -52,5 +52,6 @@
 - A member may store 1 GiB, in 100,000 recordings. Outdated ones count until they're withdrawn. Past
   that, an upload gets 403 `over_quota` or 507 `too_many_files`.
 - A tip holds 1,000 retellings, at most 100 of them from one member, and 99 corrections by its
-  speaker. Outdated and withdrawn ones count. Past that, an upload gets 409 `tip_full`.
+  speaker. Outdated and withdrawn ones count. Past that, an upload gets 409 `tip_full`, and the tip
+  isn't suggested to that member. Reach doesn't ask whether a route's second step would have room.
 - A `Range` request for audio is honored only along with `If-Range`, as when a download is resumed.

@@ -78,13 +78,13 @@ An upload's body is the audio, with an `audio/…` Content-Type. Its query has t
 **Suggestions,** from all the saved lists and tips to the reply
 - Every volunteer gets a list, and nobody else does.
 - Each suggestion goes from the volunteer's closest recording of the tip that it names, to another
-  variety that they listed. That retelling has a new listener, doesn't exist yet, and is in the list
-  only once.
+  variety that they listed. That retelling has a new listener, doesn't exist yet, is in the list
+  only once, and is one that the tip would accept from them.
 - Its reach is exactly the number of members whom it newly reaches in one step or two, each counted
   once. `direct` is exact too, and `two_step` is the rest.
 - The largest reach comes first, then the most direct listeners, then the fewest retellings.
 - There are at most `limit`. A retelling that the volunteer could make for a new listener is left
-  out only if the list is full, and nothing in it reaches fewer.
+  out only if its tip has no room for it, or the list is full and nothing in it reaches fewer.
 
 **A member's languages**
 - They make no difference to what another member gets from `GET /me/languages` or any `GET` under

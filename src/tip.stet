@@ -89,7 +89,7 @@ pub fn Tip.refusal_to_retell(self, source: Int, member: Str) -> Refusal? {
   none
 }
 
-fn Tip.has_room_for_retelling(self, member: Str) -> Bool {
+pub fn Tip.has_room_for_retelling(self, member: Str) -> Bool {
   @recordings.count(each => each.source is not none) < max_retellings
     and @recordings.count(each => each.source is not none and each.by == member)
       < max_retellings_per_member

@@ -60,10 +60,12 @@ fn best_for(state: State, member: Str, limit: PageSize) -> List<Suggestion> {
   claim if succeeds { is_ranked(result) }
   claim if succeeds { would_be_accepted(result, state, member) }
 
-  // A needed retelling is only left out of a full list, in which nothing reaches fewer listeners.
+  // If its tip has room for it, a needed retelling is only left out of a full list, in which
+  // nothing reaches fewer listeners.
   claim if succeeds {
     every id: Text, variety: Variety {
       if state.tips.row(id) is some(tip)
+          and tip.has_room_for_retelling(member)
           and is_needed(members_of(state), tip, listed, variety)
           and not asks_for(result, id, variety) {
         result.size == limit and every each in result {
@@ -78,7 +80,7 @@ fn best_for(state: State, member: Str, limit: PageSize) -> List<Suggestion> {
     fail error.forbidden("first volunteer, by PUT /me/languages", code: "not_volunteer")
   }
 
-  var found = all_for(state, understands)
+  var found = all_for(state, member, understands)
   rank(edit found)
   spec ranked = found
   found.truncate(limit)
@@ -118,10 +120,12 @@ spec fn asks_for(suggestions: [Suggestion], id: Str, variety: Variety) -> Bool {
   any each in suggestions { each.tip == id and each.variety == variety }
 }
 
-fn all_for(state: State, listed: [Variety]) -> List<Suggestion> {
-  claim are_right(result, state, listed)
+fn all_for(state: State, member: Str, listed: [Variety]) -> List<Suggestion> {
+  claim are_right(result, state, listed) and would_be_accepted(result, state, member)
   claim every id: Text, variety: Variety {
-    if state.tips.row(id) is some(tip) and is_needed(members_of(state), tip, listed, variety) {
+    if state.tips.row(id) is some(tip)
+        and tip.has_room_for_retelling(member)
+        and is_needed(members_of(state), tip, listed, variety) {
       asks_for(result, id, variety)
     }
   }
@@ -131,14 +135,17 @@ fn all_for(state: State, listed: [Variety]) -> List<Suggestion> {
     invariant planner.audience.members == members_of(state)
 
     // What's found is right and complete for the tips so far, and has nothing of the tips to come.
-    invariant are_right(found, state, listed)
+    invariant are_right(found, state, listed) and would_be_accepted(found, state, member)
     invariant every each in found { not _rest.rows_left().has(each.tip) }
     invariant every id: Text, variety: Variety {
-      if state.tips.row(id) is some(tip) and is_needed(members_of(state), tip, listed, variety) {
+      if state.tips.row(id) is some(tip)
+          and tip.has_room_for_retelling(member)
+          and is_needed(members_of(state), tip, listed, variety) {
         _rest.rows_left().has(id) or asks_for(found, id, variety)
       }
     }
 
+    if not row.value().has_room_for_retelling(member) { continue }
     found.append(planner.suggest(row.key(), row.value(), listed))
   }
 

@@ -19,12 +19,12 @@ fn share_largest_recording(speaker: web.Client, audio: [u8]) -> Text {
   upload(speaker, "/tips?variety=quz", audio).tip
 }
 
-// Ten members make one chain of 1,000 retellings, with the longest titles. Each lists 20 varieties.
-fn retell_to_the_limit(url: Url, tip: Str) {
+// Ten members make one chain of 999 retellings, with the longest titles. Each lists 20 varieties.
+fn retell_to_one_below_the_limit(url: Url, tip: Str) {
   title = "ñ".repeat(120)
   for member in 0..10 {
     api = join(url, "member{member}", List.filled_by(20, i => "v{member + i}"))
-    for source in member * 100..(member + 1) * 100 {
+    for source in member * 100..min((member + 1) * 100, 999) {
       _ = upload(
         api,
         "/tips/{tip}/recordings/{source}/retellings?variety=es&title={title}",
@@ -41,7 +41,7 @@ fn main() {
   listener = join(url, "beto", ["es"])
   audio = List.filled_by(largest_audio, i => u8(i % 251))
   tip = share_largest_recording(speaker, audio)
-  retell_to_the_limit(url, tip)
+  retell_to_one_below_the_limit(url, tip)
   if listener.get_json<Recording>("/tips/{tip}/closest").number != 1 {
     panic("it isn't the closest")
   }
@@ -49,6 +49,11 @@ fn main() {
   // The first member understands v0, and shares a variety with each of the other nine.
   suggested = speaker.get_json<Suggestions>("/suggestions").suggestions
   if suggested != [Suggestion { record_in: "v0", reach: 10 }] { panic("the suggestion is wrong") }
+
+  _ = upload(listener, "/tips/{tip}/recordings/999/retellings?variety=es", "the last one")
+  if not speaker.get_json<Suggestions>("/suggestions").suggestions.is_empty() {
+    panic("a full tip is suggested")
+  }
 
   // The correction is really on the disk.
   _ = upload(speaker, "/tips/{tip}/recordings/0/correction?variety=quz", audio)
