@@ -1,3 +1,4 @@
+import random
 import tasks
 import ./samples { listener, spoken, volunteer }
 import ./tip { Tip }
@@ -27,4 +28,27 @@ test "a volunteer of 20 varieties gets a suggestion from 150,000 tips, in a requ
   for number in 0..150_000 { state.tips.put(number.zero_pad(32), tip) }
   expect asked_within(state, 1, 256 << 20).map(each => (each.tip, each.variety))
     == [(0.zero_pad(32), "v1")]
+}
+
+// Adds tips that are each told in v0, and retold in `width` varieties that are drawn from `pool`.
+fn add_tips(edit state: State, count: Int, width: Int, pool: [Variety]) {
+  var rng = random.new(1)
+  original = Tip(spoken("ana", "v0"))
+  retellings = pool.map(each => spoken("celia", each))
+  for number in 0..count {
+    var tip = original
+    for _ in 0..width { _ = tip.retell(0, retellings[rng.below(pool.size)]) }
+    state.tips.put(number.zero_pad(32), tip)
+  }
+}
+
+// Whatever is kept for each tip, or for each set of varieties, would add up to more than this.
+test "suggestions take an eighth of a request's memory, however many tips and varieties there are" {
+  set_time_limit(120s)
+  (count, width) = each((30_000, 0), (12_000, 3), (2_000, 20), (600, 99))
+  var state = village()
+  pool = List.filled_by(100, number => Variety("w{number.zero_pad(34)}"))
+  for at, some_of in pool.chunks(20) { state.profiles.put("neighbor {at}", listener(copy some_of)) }
+  add_tips(edit state, count, width, pool)
+  expect asked_within(state, 200, 32 << 20).size == 200
 }
