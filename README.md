@@ -115,6 +115,7 @@ retellings and whether it's outdated.
 - That accepted recordings survive crashes, power losses and simultaneous uploads, and that a
   correction is saved whole or not at all, even on a full disk.
 - The largest recording and the longest chain, through the built program.
+- That suggestions stay within a request's memory, however many tips there are.
 
 Suggestions look at every tip. By hand, with 3,000 members, 10,000 tips and 12 varieties, they took
 about 0.1 s for a volunteer who listed three varieties, and 0.8 s for one who listed 20.

@@ -7,9 +7,16 @@ import ./tip { Tip }
 // Retell the recording `source` in `variety`. The result would be `retellings` from the original.
 pub data Suggestion { tip: Text, source: Size, variety: Variety, retellings: Int, reach: Reach }
 
-// Many tips are told in the same varieties, so each reach is only counted once.
-pub type Planner { pub readonly audience: Audience, counted: Map<(List<Variety>, Variety), Reach> }
+// Many tips are told in the same varieties, so each reach is remembered once it's counted.
+pub type Planner {
+  pub readonly audience: Audience,
+  counted: Map<(List<Variety>, Variety), Reach>,
+  remembered: Int,  // How many varieties the keys of `counted` hold in all.
+}
   claim every key, reach in @counted { is_exact(reach, @audience.members, key.0, key.1) }
+
+// Past this, the planner forgets its counts and starts again, to stay within a request's memory.
+const max_remembered = 200_000
 
 spec fn is_exact(reach: Reach, members: [Profile], told: [Variety], variety: Variety) -> Bool {
   reach.total == members.count(member => is_reached(members, member, told, variety))
@@ -48,7 +55,7 @@ pub spec fn is_right(each: Suggestion, members: [Profile], tip: Tip, listed: [Va
 pub fn Planner.new(members: [Profile]) -> Planner {
   claim result.audience.members == members
 
-  Planner { audience: Audience(members), counted: Map() }
+  Planner { audience: Audience(members), counted: Map(), remembered: 0 }
 }
 
 // Returns the retellings of a tip that a volunteer could make, and that someone needs.
@@ -114,6 +121,12 @@ fn Planner.reach(edit self, told: List<Variety>, variety: Variety) -> Reach {
   key = (told, variety)
   if @counted.get(key) is some(known) { return known }
   reach = @audience.reach(told, variety)
+  if @remembered > max_remembered {
+    @counted.clear()
+    @remembered = 0
+  }
+
+  @remembered += told.size + 1
   @counted[key] = reach
   reach
 }
@@ -131,22 +144,4 @@ fn told_in(tip: Tip) -> List<Variety> {
 
   told.sort()
   told
-}
-
-// Puts the largest reach first. A tie goes to the one with more direct listeners, then to the one
-// with fewer retellings, and otherwise keeps its order.
-pub fn rank(edit suggestions: List<Suggestion>) {
-  claim is_permutation(suggestions, old suggestions)
-  claim is_ranked(suggestions)
-
-  suggestions.sort_by(each => (-each.reach.total, -each.reach.direct, each.retellings))
-}
-
-pub spec fn is_ranked(suggestions: [Suggestion]) -> Bool {
-  every at, later in suggestions {
-    every earlier in suggestions[..at] {
-      (earlier.reach.total, earlier.reach.direct, later.retellings)
-        >= (later.reach.total, later.reach.direct, earlier.retellings)
-    }
-  }
 }

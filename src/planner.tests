@@ -26,15 +26,3 @@ test "an outdated or withdrawn retelling is asked for again, and is never the so
   expect varieties_asked(tip, ["quz", "es"]) == ["2 to es"]
   expect varieties_asked(tip, ["es", "ayr"]) == []
 }
-
-test "suggestions are ranked by reach, then direct listeners, then retellings" {
-  rows: List<(Int, Int, Int)> = [(3, 3, 1), (5, 1, 1), (5, 2, 2), (5, 2, 1), (5, 2, 1), (6, 1, 9)]
-  var suggestions = List<Suggestion>()
-  for at, (total, direct, retellings) in rows {
-    reach = Reach { total, direct }
-    suggestions.push(Suggestion { tip: "{at}", source: 0, variety: "es", retellings, reach })
-  }
-
-  rank(edit suggestions)
-  expect suggestions.map(each => each.tip).join("") == "534210"
-}

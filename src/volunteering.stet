@@ -3,8 +3,9 @@ import error
 import json { Json }
 import server/http { Request, SignedIn }
 import server/verbs { Verbs }
-import ./planner { Planner, Suggestion, is_needed, is_ranked, is_right, rank, reach_of }
+import ./planner { Planner, Suggestion, is_needed, is_right, reach_of }
 import ./profile { Profile, Variety }
+import ./shortlist { Shortlist, asks_for, has_no_repeats, is_ranked }
 import ./state { database, State }
 import ./views { PageSize, RecordingView }
 
@@ -80,23 +81,36 @@ fn best_for(state: State, member: Str, limit: PageSize) -> List<Suggestion> {
     fail error.forbidden("first volunteer, by PUT /me/languages", code: "not_volunteer")
   }
 
-  var found = all_for(state, member, understands)
-  rank(edit found)
-  spec ranked = found
-  found.truncate(limit)
+  var planner = Planner(state.profiles.all().values()), found = Shortlist(limit)
+  for row in state.tips.all() {
+    invariant planner.audience.members == members_of(state) and found.limit == limit
 
-  // Whatever was cut ranked below all that's kept, and its rank came from its true reach.
-  prove every cut in ranked {
-    asks_for(found, cut.tip, cut.variety)
-      or (found.size == limit and every each in found { each.reach.total >= cut.reach.total })
+    // What's found is right and complete for the tips so far, and has nothing of the tips to come.
+    invariant are_right(found.best, state, listed) and would_be_accepted(found.best, state, member)
+    invariant every each in found.best { not _rest.rows_left().has(each.tip) }
+    invariant every id: Text, variety: Variety {
+      if state.tips.row(id) is some(tip)
+          and tip.has_room_for_retelling(member)
+          and is_needed(members_of(state), tip, listed, variety) {
+        _rest.rows_left().has(id)
+          or asks_for(found.best, id, variety)
+          or found.is_closed_to(reach_of(members_of(state), tip, variety))
+      }
+    }
+
+    if not row.value().has_room_for_retelling(member) { continue }
+    offered = planner.suggest(row.key(), row.value(), understands)
+
+    // Whatever is dropped was ranked by its true reach.
+    prove every each in found.best + offered {
+      state.tips.row(each.tip) is some(tip)
+        and each.reach.total == reach_of(members_of(state), tip, each.variety)
+    }
+
+    found.offer_all(offered)
   }
 
-  prove every cut in ranked {
-    state.tips.row(cut.tip) is some(tip)
-      and cut.reach.total == reach_of(members_of(state), tip, cut.variety)
-  }
-
-  found
+  found.best
 }
 
 // One list of languages for each member who has saved one.
@@ -104,7 +118,7 @@ spec fn members_of(state: State) -> [Profile] { state.profiles.entries().map(ent
 
 // Each is right for the tip that it names, and no retelling is asked for twice.
 spec fn are_right(suggestions: [Suggestion], state: State, listed: [Variety]) -> Bool {
-  suggestions.all_distinct(each => (each.tip, each.variety)) and every each in suggestions {
+  has_no_repeats(suggestions) and every each in suggestions {
     state.tips.row(each.tip) is some(tip) and is_right(each, members_of(state), tip, listed)
   }
 }
@@ -114,42 +128,6 @@ spec fn would_be_accepted(suggestions: [Suggestion], state: State, member: Str) 
   every each in suggestions {
     state.tips.row(each.tip) is some(tip) and tip.refusal_to_retell(each.source, member) is none
   }
-}
-
-spec fn asks_for(suggestions: [Suggestion], id: Str, variety: Variety) -> Bool {
-  any each in suggestions { each.tip == id and each.variety == variety }
-}
-
-fn all_for(state: State, member: Str, listed: [Variety]) -> List<Suggestion> {
-  claim are_right(result, state, listed) and would_be_accepted(result, state, member)
-  claim every id: Text, variety: Variety {
-    if state.tips.row(id) is some(tip)
-        and tip.has_room_for_retelling(member)
-        and is_needed(members_of(state), tip, listed, variety) {
-      asks_for(result, id, variety)
-    }
-  }
-
-  var planner = Planner(state.profiles.all().values()), found = List<Suggestion>()
-  for row in state.tips.all() {
-    invariant planner.audience.members == members_of(state)
-
-    // What's found is right and complete for the tips so far, and has nothing of the tips to come.
-    invariant are_right(found, state, listed) and would_be_accepted(found, state, member)
-    invariant every each in found { not _rest.rows_left().has(each.tip) }
-    invariant every id: Text, variety: Variety {
-      if state.tips.row(id) is some(tip)
-          and tip.has_room_for_retelling(member)
-          and is_needed(members_of(state), tip, listed, variety) {
-        _rest.rows_left().has(id) or asks_for(found, id, variety)
-      }
-    }
-
-    if not row.value().has_room_for_retelling(member) { continue }
-    found.append(planner.suggest(row.key(), row.value(), listed))
-  }
-
-  found
 }
 
 fn view(state: State, suggestion: Suggestion) -> SuggestionView {
