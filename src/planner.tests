@@ -26,3 +26,15 @@ test "an outdated or withdrawn retelling is asked for again, and is never the so
   expect varieties_asked(tip, ["quz", "es"]) == ["2 to es"]
   expect varieties_asked(tip, ["es", "ayr"]) == []
 }
+
+// Counting is the slow part, since it looks at every member's languages.
+test "made-up varieties on 1,000 tips cause no more counting than one tip does" {
+  var planner = Planner([listener(["quz"]), listener(["es"]), listener(["ayr"])])
+  for number in 0..1_000 {
+    var tip = Tip(spoken("ana", "quz"))
+    _ = tip.retell(0, spoken("ana", "made-up-{number}"))
+    expect planner.suggest("tip", tip, ["quz", "es", "ayr"]).size == 2
+  }
+
+  expect planner.counted.size == 2
+}
