@@ -76,6 +76,10 @@ pub fn Audience.reach(self, told: [Variety], variety: Variety) -> Reach {
   }
 }
 
+pub spec fn is_listed(members: [Profile], variety: Variety) -> Bool {
+  any member in members { member.understands.has(variety) }
+}
+
 pub spec fn is_left_out(member: Profile, told: [Variety]) -> Bool {
   every variety in member.understands { not told.has(variety) }
 }

@@ -1,5 +1,5 @@
 // Which retellings a volunteer is asked to record.
-import ./audience { Audience, Reach, is_reached, is_reached_directly }
+import ./audience { Audience, Reach, is_listed, is_reached, is_reached_directly }
 import ./closest { can_follow, closest, is_closest }
 import ./profile { Profile, Variety }
 import ./tip { Tip }
@@ -14,6 +14,10 @@ pub type Planner {
   remembered: Int,  // How many varieties the keys of `counted` hold in all.
 }
   claim every key, reach in @counted { is_exact(reach, @audience.members, key.0, key.1) }
+  // A variety that nobody lists changes no reach, so it never causes another count.
+  claim every key, _ in @counted {
+    every variety in key.0 { is_listed(@audience.members, variety) }
+  }
 
 // Past this, the planner forgets its counts and starts again, to stay within a request's memory.
 const max_remembered = 200_000
