@@ -3,7 +3,12 @@
 import ./profile { Profile, Variety }
 
 // Most members share their list of languages with many others, so they're counted in groups.
-pub type Audience { pub readonly members: List<Profile>, sizes: Map<Profile, Int> }
+pub type Audience {
+  pub readonly members: List<Profile>,
+  pub readonly varieties: Set<Variety>,
+  sizes: Map<Profile, Int>,
+}
+  claim every variety: Variety { @varieties.has(variety) == is_listed(@members, variety) }
   // The groups give the same answers as the members would, about routes and about listeners.
   claim every told: [Variety], variety: Variety, other: Variety {
     (any group, _ in @sizes { opens(group, told, variety, other) })
@@ -39,7 +44,7 @@ spec fn size_gained(
 pub fn Audience.new(members: [Profile]) -> Audience {
   claim result.members == members
 
-  var audience = Audience { members: [], sizes: Map() }
+  var audience = Audience { members: [], varieties: Set(), sizes: Map() }
   for member in members { audience.add(member) }
 
   audience
@@ -50,6 +55,7 @@ fn Audience.add(edit self, member: Profile) {
 
   group = group_of(member)
   @members.push(member)
+  @varieties.extend(member.understands)
   @sizes[group] = (@sizes.get(group) else 0) + 1
   prove @sizes.has(group)
   prove every earlier, _ in old @sizes { @sizes.has(earlier) }

@@ -77,8 +77,11 @@ pub fn Planner.suggest(edit self, id: Str, tip: Tip, listed: [Variety]) -> List<
 
   source = closest(tip, listed) else return []
   retellings = tip.recordings[source].retellings + 1
-  told = told_in(tip)
-  prove every variety: Variety { told.has(variety) == heard_in(tip).has(variety) }
+  told = told_in(tip, @audience.varieties)
+  prove every variety: Variety {
+    told.has(variety) == (is_listed(members, variety) and heard_in(tip).has(variety))
+  }
+
   var found = List<Suggestion>()
   for at, variety in listed {
     invariant every each in found { each.tip == id and is_right(each, members, tip, listed) }
@@ -100,14 +103,17 @@ pub fn Planner.suggest(edit self, id: Str, tip: Tip, listed: [Variety]) -> List<
   found
 }
 
-// Reach depends on which varieties a tip is told in, and not on their order or their repeats.
+// Reach depends on which listed varieties a tip is told in, and not on their order or repeats.
 proof fn only_varieties_matter(
   members: [Profile],
   one: [Variety],
   other: [Variety],
   variety: Variety,
 ) {
-  require every each: Variety { one.has(each) == other.has(each) }
+  require every each: Variety {
+    if is_listed(members, each) { one.has(each) == other.has(each) }
+  }
+
   claim members.count(member => is_reached_directly(member, one, variety))
     == members.count(member => is_reached_directly(member, other, variety))
   claim members.count(member => is_reached(members, member, one, variety))
@@ -119,6 +125,7 @@ proof fn only_varieties_matter(
 }
 
 fn Planner.reach(edit self, told: List<Variety>, variety: Variety) -> Reach {
+  proved require every each in told { is_listed(@audience.members, each) }
   claim @audience.members == old @audience.members
   claim is_exact(result, @audience.members, told, variety)
 
@@ -135,15 +142,19 @@ fn Planner.reach(edit self, told: List<Variety>, variety: Variety) -> Reach {
   reach
 }
 
-// The varieties in which a tip can be heard now. They're sorted, so that more tips share a count.
-fn told_in(tip: Tip) -> List<Variety> {
+// Those of `among` in which a tip can be heard now. They're sorted, so more tips share a count.
+fn told_in(tip: Tip, among: Set<Variety>) -> List<Variety> {
   claim every variety: Variety {
-    result.has(variety) == any recording in tip.recordings { can_follow([variety], recording) }
+    result.has(variety)
+      == (among.has(variety)
+        and any recording in tip.recordings { can_follow([variety], recording) })
   }
 
   var told = List<Variety>()
   for recording in tip.recordings {
-    if recording.is_playable() { told.push_unique(recording.variety) }
+    if recording.is_playable() and among.has(recording.variety) {
+      told.push_unique(recording.variety)
+    }
   }
 
   told.sort()
