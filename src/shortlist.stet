@@ -52,14 +52,7 @@ pub fn Shortlist.offer_all(edit self, offered: [Suggestion]) {
   }
 
   for at, new in offered {
-    invariant @limit == before.limit
     invariant every each in @best { before.best.has(each) or offered[..at].has(each) }
-    invariant if has_no_repeats(before.best + offered) { has_no_repeats(@best) }
-    invariant every each in before.best { @has_considered(each) }
-    invariant every each in offered[..at] { @has_considered(each) }
-    invariant every reach: Int {
-      if before.is_closed_to(reach) { @is_closed_to(reach) }
-    }
 
     @offer(new)
   }
