@@ -7,12 +7,28 @@
   recording is what lets the other volunteer understand the tip.
 - **May a volunteer work out someone's languages from the counts?** Here they can. The spec asks for
   each suggestion's reach, which counts members by their languages, and anyone may volunteer. No
-  reply names who was counted, but in a small group, or by watching a count change as a neighbor
-  joins, a volunteer could tell. Hiding that would take rounded counts, or approved volunteers.
-- **Should a full quota hold up a correction?** Here it does, until the speaker withdraws something,
-  which may be the wrong recording itself. Its retellings stay current in the meantime.
-- **Who keeps out a wrong or harmful recording?** The spec names no moderator. Anyone may join and
-  record, and only the member who made a recording can correct or withdraw it.
+  reply names who was counted, but a stranger who compares their suggestions before and after a
+  neighbor joins sees which varieties that neighbor listed. Hiding that would take rounded counts,
+  or approved volunteers.
+- **Should a limit hold up a correction?** Here three can, and the wrong advice stays current in the
+  meantime. A speaker whose quota is full has to withdraw something first. A full server refuses
+  every correction. A volunteer can't correct their retelling once the tip has no room for them. The
+  alternative is a way to mark a recording outdated without uploading another.
+- **Should withdrawing an original, or leaving, outdate its retellings?** Here it doesn't. They're
+  still served, and volunteers are asked to retell them further. Once the speaker has left, or has
+  lost their password, which can't be reset, nobody can correct the tip.
+- **Who keeps out a wrong or harmful recording, or a harmful member?** The spec names no moderator.
+  Anyone may join and record, and only the member who made a recording can correct or withdraw it.
+  Stopping any of these would take invitations or a moderator:
+  - The first retelling in a variety is served ahead of equally close later ones, even if it's
+    noise, and nobody is asked for another.
+  - Ten accounts can use up a tip's 1,000 retellings for good, even if they then leave.
+  - One account can fill its quota with tips in different mixes of varieties, and so make every
+    volunteer wait seconds for suggestions (README.md has the times). A request is given 30 s.
+  - Enough accounts can fill the server, or inflate a variety's reach.
+- **Do listeners' players need to seek?** A `Range` request without `If-Range` gets the whole
+  recording, so that a correction is never spliced onto the old audio. A player that insists on
+  ranges would have to download the recording first.
 - **Do neighboring varieties count as understood?** Here they don't: someone who lists only `quz`
   (Cusco Quechua) isn't served `quy` (Ayacucho Quechua). They can list both.
 
@@ -46,9 +62,10 @@
   outdated.
 - Withdrawing a recording leaves its retellings current, so wrong advice has to be corrected. A
   withdrawn recording can't be retold, but can still be corrected.
-- A member who leaves has all of their recordings withdrawn. A tip with no audio left is removed.
+- A member who leaves has all of their recordings withdrawn, which can take a few seconds. A tip
+  with no audio left is removed, so it can then only be shared anew, and not corrected.
 - Audio is stored as it was sent, and isn't checked to be sound. It's 1 byte to 32 MiB, and a title
-  is at most 120 characters.
+  is at most 120 characters. Its Content-Type is kept without parameters, such as `;rate=8000`.
 - A member may store 1 GiB, in 100,000 recordings. Outdated ones count until they're withdrawn. Past
   that, an upload gets 403 `over_quota` or 507 `too_many_files`.
 - A tip holds 1,000 retellings, at most 100 of them from one member, and 99 corrections by its

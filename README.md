@@ -92,15 +92,17 @@ An upload's body is the audio, with an `audio/…` Content-Type. Its query has t
   of timing. It leaves out suggestions, whose counts do depend on them (see NOTES.md).
 
 **Where the proofs stop.** They take the store's library at its word, and are about calls that
-return, so they don't rule out a panic or a time limit. Those about replies end at the value that a
-handler is given to send. Of a recording that's shown, they cover its tip, number, variety, source,
-retellings and whether it's outdated.
+return, so they don't rule out a panic, or a limit on time or memory. Those about replies end at the
+value that a handler is given to send. Of a recording that's shown, they cover its tip, number,
+variety, source, retellings and whether it's outdated. Suggestions and uploads are proved to agree
+on whether a tip has room, but how much room it has is only tested.
 
 ## What's only tested
 
-- That each handler passes on the right member and inputs, and sends the answer. Random histories,
-  in which members also leave, are compared with a plain model. That also covers `GET /tips` and
-  `GET /tips/:id`, and that tied suggestions go by the older tip and then the volunteer's list.
+- That each handler passes on the right member and inputs, saves the change, such as a correction,
+  and sends the answer. Random histories, in which members also leave, are compared with a plain
+  model. That also covers `GET /tips` and `GET /tips/:id`, and that tied suggestions go by the older
+  tip and then the volunteer's list.
 - That a saved copy (`If-None-Match`) or a resumed download (`Range` and `If-Range`) gets the whole
   correction or a refusal, and that caches are told to ask before each use.
 - That uploads' replies give away nothing of another member's languages, and that suggestions don't
@@ -115,7 +117,9 @@ retellings and whether it's outdated.
 - That accepted recordings survive crashes, power losses and simultaneous uploads, and that a
   correction is saved whole or not at all, even on a full disk.
 - The largest recording and the longest chain, through the built program.
-- That suggestions stay within a request's memory, however many tips there are.
+- That suggestions stay within a request's memory, with 150,000 tips or many mixes of varieties.
 
-Suggestions look at every tip. By hand, with 3,000 members, 10,000 tips and 12 varieties, they took
-about 0.1 s for a volunteer who listed three varieties, and 0.8 s for one who listed 20.
+Suggestions look at every tip, and count the members once for each mix of varieties that tips are
+told in. By hand, with 3,000 members and 110,000 tips in a few hundred mixes, they took 0.1 s for a
+volunteer who listed three varieties, and 0.25 s for one who listed 20. With 22,000 mixes, they took
+2 s and 15 s (see NOTES.md).

@@ -112,7 +112,7 @@ pub fn Tip.retell(edit self, source: Int, upload: Upload) -> Size {
 }
 
 pub fn Tip.refusal_to_correct(self, number: Int, member: Str) -> Refusal? {
-  // Nothing that other members do can keep a speaker from correcting their tip.
+  // However full of retellings a tip is, its speaker has room to correct it.
   claim if @recordings.get(number) is some(named)
       and named.by == member
       and named.source is none
