@@ -120,6 +120,6 @@ on whether a tip has room, but how much room it has is only tested.
 - That suggestions stay within a request's memory, with 150,000 tips or many mixes of varieties.
 
 Suggestions look at every tip, and count the members once for each mix of varieties that tips are
-told in. By hand, with 3,000 members and 110,000 tips in a few hundred mixes, they took 0.1 s for a
+told in. By hand, with 3,000 members and 110,000 tips in under 200 mixes, they took 0.1 s for a
 volunteer who listed three varieties, and 0.25 s for one who listed 20. With 22,000 mixes, they took
 2 s and 15 s (see NOTES.md).
