@@ -62,6 +62,10 @@ fn correct(
   upload(client, "{path}/recordings/{number}/correction?variety={variety}", audio)
 }
 
+fn retract(client: TestClient, path: Str, number: Int) -> Reply {
+  client.call_with_bytes("POST", "{path}/recordings/{number}/retraction", "")
+}
+
 // The numbers of a tip's outdated recordings.
 fn outdated(client: TestClient, path: Str) -> List<Int> {
   shown = client.get(path)
@@ -709,6 +713,117 @@ test "uploads at the same time can't add up to more than the quota" with scenari
     expect replies.count(reply => reply.status() == 201) == 1
     expect replies.count(reply => is_over_quota(reply)) == 2
     expect ana.get(path).int_at("recordings.size") == 2
+  })
+}
+
+data Village {
+  ana: TestClient,
+  beto: TestClient,
+  celia: TestClient,
+  dani: TestClient,
+  eva: TestClient,
+  path: Text,
+}
+
+// Ana's tip is recording 0. Beto retold that in Spanish as 1, and Dani retold 1 in Aymara as 2.
+fn village() -> Village {
+  (ana, celia, eva) = (member("ana", ["quz"]), member("celia", ["es"]), member("eva", ["ayr"]))
+  beto = member("beto", ["quz", "es"], volunteer: true)
+  dani = member("dani", ["es", "ayr"], volunteer: true)
+  path = share(ana, "quz", "0123456789")
+  expect retell(beto, path, 0, "es").status() == 201
+    and retell(dani, path, 1, "ayr").status() == 201
+  Village { ana, beto, celia, dani, eva, path }
+}
+
+fn refusal_in(reply: Reply) -> Text { "{reply.status()} {reply.text_at("error")}" }
+
+fn expect_all_retracted(people: Village) {
+  Village { ana, beto, celia, dani, eva, path } = people
+  expect ana.get(path).int_at("recordings.size") == 3 and outdated(ana, path) == [0, 1, 2]
+  for client in [ana, beto, celia, dani, eva] {
+    expect refusal_in(client.get("{path}/closest")) == "404 outdated"
+    listing = client.get("/tips")
+    expect "/tips/{listing.text_at("tips.1.id")}" == path
+    expect listing.json_at("tips.1.original") == ana.get(path).json_at("recordings.0")
+    expect listing.json_at("tips.1.closest") == "null"
+  }
+
+  for client in [beto, dani] {
+    expect suggested_to(client, 20).all(((tip, _)) => tip != path)
+  }
+}
+
+test "a speaker whose quota is full can retract a tip, and correct it once there's room"
+    with scenarios {
+  with_small_quota(() => {
+    people = village()
+    Village { ana, beto, path, .. } = people
+    filler = share(ana, "quz", "a".repeat(90))
+    expect is_over_quota(correct(ana, path, 0, "quz"))
+    retracted = retract(ana, path, 0)
+    expect retracted.status() == 200 and retracted.body == ana.get(path).json_at("recordings.0")
+    expect_all_retracted(people)
+    kill()
+    start([])
+    expect_all_retracted(people)
+
+    expect is_over_quota(correct(ana, path, 0, "quz"))
+    expect ana.delete("{filler}/recordings/0").status() == 204
+    correction = correct(ana, path, 0, "quz")
+    expect correction.status() == 201 and correction.int_at("number") == 3
+    expect outdated(ana, path) == [0, 1, 2]
+    expect asked_of(beto) == ["3 to es: 3 = 2 + 1"]
+    expect refusal_in(correct(ana, path, 0, "quz")) == "409 outdated"
+    expect retract(ana, path, 0).status() == 200 and outdated(ana, path) == [0, 1, 2]
+  })
+}
+
+test "a volunteer's retraction outdates only that branch, which is then asked for again"
+    with scenarios {
+  with_server(() => {
+    Village { ana, beto, celia, path, .. } = village()
+    expect retract(beto, path, 1).status() == 200 and outdated(ana, path) == [1, 2]
+    expect refusal_in(celia.get("{path}/closest")) == "404 outdated"
+    expect ana.get("{path}/closest").int_at("number") == 0
+    expect asked_of(beto) == ["0 to es: 3 = 2 + 1"]
+    expect refusal_in(correct(beto, path, 1, "es")) == "409 outdated"
+    expect retell(beto, path, 0, "es").status() == 201
+  })
+}
+
+test "a volunteer can retract a retelling that the tip has no room to correct" with scenarios {
+  with_server(() => {
+    Village { beto, celia, eva, path, .. } = village()
+    for number in 3..=101 {
+      expect retell(beto, path, 0, "es").int_at("number") == number
+    }
+
+    expect refusal_in(correct(beto, path, 1, "es")) == "409 tip_full"
+    expect retract(beto, path, 1).status() == 200
+    expect celia.get("{path}/closest").int_at("number") == 3
+    expect refusal_in(eva.get("{path}/closest")) == "404 outdated"
+  })
+}
+
+test "only its maker can retract a recording, and they can after withdrawing it" with scenarios {
+  with_server(() => {
+    Village { ana, beto, celia, path, .. } = village()
+    expect refusal_in(retract(beto, path, 0)) == "403 not_yours"
+    expect refusal_in(retract(ana, path, 1)) == "403 not_yours"
+    expect retract(anonymous(), path, 0).status() == 401
+    for (tip, number) in [(path, 9), (path, -1), ("/tips/nothing", 0)] {
+      expect refusal_in(retract(ana, tip, number)) == "404 not_found"
+      expect refusal_in(correct(ana, tip, number, "quz")) == "404 not_found"
+    }
+
+    expect outdated(ana, path) == []
+
+    expect ana.delete("{path}/recordings/0").status() == 204
+    expect celia.get("{path}/closest").int_at("number") == 1
+    expect retract(ana, path, 0).status() == 200
+    expect refusal_in(celia.get("{path}/closest")) == "404 outdated"
+    expect refusal_in(retract(beto, path, 0)) == "403 not_yours"
   })
 }
 
