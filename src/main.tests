@@ -474,7 +474,7 @@ fn take_step(
   by = rng.below(clients.size)
   language = few_varieties[rng.below(few_varieties.size)]
   voice = Voice { by, language, audio, source: none }
-  kind = rng.below(15)
+  kind = rng.below(17)
   if paths.is_empty() or kind <= 1 {
     paths.push(share(clients[by], language, audio))
     plain.tips.push([voice])
@@ -484,7 +484,7 @@ fn take_step(
   tip = rng.below(paths.size)
   number = rng.below(plain.tips[tip].size)
 
-  // Most corrections and withdrawals come from the member who may make them.
+  // Most corrections, retractions and withdrawals come from the member who may make them.
   maker = if rng.below(4) == 0 { by } else { plain.tips[tip][number].by else by }
   match kind {
     2..=7 => expect Int(retell(clients[by], paths[tip], number, language, audio).status())
@@ -504,6 +504,8 @@ fn take_step(
       clients[by] = sign_up("member{by}")
       plain.leave(by)
     }
+    12..=13 => expect retract(clients[maker], paths[tip], number).status()
+      == plain.retract(tip, number, maker)
     else => plain.people[by] = choose_languages(clients[by], edit rng)
   }
 }
@@ -557,12 +559,13 @@ fn expect_same_listing(client: TestClient, person: Person, paths: [Text], plain:
   listed = List.filled_by(listing.int_at("tips.size"), i => {
     is_served = listing.json_at("tips.{i}.closest") != "null"
     number = if is_served { some(listing.int_at("tips.{i}.closest.number")) } else { none }
-    ("/tips/{listing.text_at("tips.{i}.id")}", number)
+    ("/tips/{listing.text_at("tips.{i}.id")}", listing.int_at("tips.{i}.original.number"), number)
   })
 
-  var expected = List<(Text, Int?)>()
+  var expected = List<(Text, Int, Int?)>()
   for tip, voices in reverse plain.tips {
-    if not model.is_gone(voices) { expected.push((paths[tip], model.served(voices, person))) }
+    if model.is_gone(voices) { continue }
+    expected.push((paths[tip], model.latest_original(voices), model.served(voices, person)))
   }
 
   expect listed == expected
@@ -575,7 +578,7 @@ test "the service agrees with a plain model" with scenarios {
     var clients = List.filled_by(6, who => sign_up("member{who}"))
     var plain = Model { people: clients.map(client => choose_languages(client, edit rng)) }
     var paths = List<Text>()
-    for step in 0..60 {
+    for step in 0..70 {
       take_step(edit clients, edit paths, edit plain, edit rng, "words of step {step}")
       who = step % clients.size
       expect_same_suggestions(clients[who], who, paths, plain)
@@ -824,6 +827,91 @@ test "only its maker can retract a recording, and they can after withdrawing it"
     expect retract(ana, path, 0).status() == 200
     expect refusal_in(celia.get("{path}/closest")) == "404 outdated"
     expect refusal_in(retract(beto, path, 0)) == "403 not_yours"
+  })
+}
+
+type Limit = bytes | recordings | room_in_tip
+
+// Has `maker` use up a limit, and returns the code that their uploads then get.
+fn use_up(limit: Limit, maker: TestClient, path: Str, number: Int) -> Text {
+  match limit {
+    :bytes => {
+      _ = share(maker, "en", "a".repeat(100 - ["0123456789", "retold", "retold"][number].size))
+      "over_quota"
+    }
+    :recordings => {
+      for _ in 0..3 { _ = share(maker, "en", "a") }
+      "too_many_files"
+    }
+    :room_in_tip => {
+      // Each is withdrawn, so that only the tip is full.
+      for step in 0..99 {
+        added = if number == 0 {
+          correct(maker, path, if step == 0 { 0 } else { step + 2 }, "quz")
+        } else {
+          retell(maker, path, 0, "en")
+        }
+
+        expect maker.delete("{path}/recordings/{added.int_at("number")}").status() == 204
+      }
+
+      "tip_full"
+    }
+  }
+}
+
+test "whichever limit refuses a correction, the maker can still stop the advice" with scenarios {
+  set_time_limit(120s)
+  (limit, step) = (each(Limit.all), each(0..3))
+  with_small_quota(() => {
+    Village { ana, beto, dani, path, .. } = village()
+    maker = [ana, beto, dani][step]
+    code = use_up(limit, maker, path, step)
+    number = if step == 0 { ana.get("/tips").int_at("tips.0.original.number") } else { step }
+    expect correct(maker, path, number, "es").text_at("error") == code
+
+    (size, before) = (ana.get(path).int_at("recordings.size"), outdated(ana, path))
+    branch = if number < 3 { List.filled_by(3 - number, i => number + i) } else { [number] }
+    for _ in 0..2 {
+      expect retract(maker, path, number).status() == 200
+      power_loss()
+      start([])
+      expect outdated(ana, path) == before + branch
+        and ana.get(path).int_at("recordings.size") == size
+    }
+  })
+}
+
+// Each run has a different fault, as for a correction.
+test "whatever fails, a retraction is saved whole or not at all, and can be sent again"
+    with scenarios {
+  set_time_limit(120s)
+  with_server(() => {
+    ana = member("ana", ["quz"])
+    path = share(ana, "quz", "old advice")
+    for source in 0..2 { _ = retell(ana, path, source, "es") }
+    reply = simulate(() => retract(ana, path, 0))
+
+    marked = outdated(ana, path)
+    expect marked == [0, 1, 2] or (marked == [] and reply.end is not :status(200))
+    expect retract(ana, path, 0).status() == 200 and outdated(ana, path) == [0, 1, 2]
+  })
+}
+
+test "a retelling that races two retractions is outdated or refused" with scenarios {
+  with_server(() => {
+    Village { ana, beto, dani, path, .. } = village()
+    statuses = simulate(only: [], () => tasks.map_index(3, i => match i {
+      0 => retell(dani, path, 1, "quy").status()
+      1 => retract(beto, path, 1).status()
+      else => retract(ana, path, 0).status()
+    }))
+
+    if statuses[0] == 201 {
+      expect statuses == [201, 200, 200] and outdated(ana, path) == [0, 1, 2, 3]
+    } else {
+      expect statuses == [409, 200, 200] and outdated(ana, path) == [0, 1, 2]
+    }
   })
 }
 

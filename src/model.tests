@@ -9,6 +9,7 @@ pub data Voice {
   audio: Text,
   source: Int?,
   is_corrected: Bool = false,
+  is_retracted: Bool = false,
   is_withdrawn: Bool = false,
 }
 
@@ -22,7 +23,15 @@ fn chain(voices: [Voice], number: Int) -> List<Voice> {
 }
 
 pub fn is_outdated(voices: [Voice], number: Int) -> Bool {
-  chain(voices, number).any(voice => voice.is_corrected)
+  chain(voices, number).any(voice => voice.is_corrected or voice.is_retracted)
+}
+
+pub fn latest_original(voices: [Voice]) -> Int {
+  List
+      .filled_by(voices.size, number => number)
+      .filter(number => voices[number].source is none)
+      .max()
+    else panic("a tip starts with an original")
 }
 
 pub fn is_gone(voices: [Voice]) -> Bool { voices.all(voice => voice.is_withdrawn) }
@@ -96,10 +105,18 @@ pub fn Model.correct(edit self, tip: Int, number: Int, voice: Voice) -> Int {
   edit voices = @tips[tip]
   if is_gone(voices) { return 404 }
   if voices[number].by != voice.by { return 403 }
-  if is_outdated(voices, number) { return 409 }
+  if is_outdated(voices, number) and number != latest_original(voices) { return 409 }
   voices[number].is_corrected = true
   voices.push(Voice { ..voice, source: voices[number].source })
   201
+}
+
+pub fn Model.retract(edit self, tip: Int, number: Int, by: Int) -> Int {
+  edit voices = @tips[tip]
+  if is_gone(voices) { return 404 }
+  if voices[number].by != by { return 403 }
+  voices[number].is_retracted = true
+  200
 }
 
 pub fn Model.withdraw(edit self, tip: Int, number: Int, by: Int) -> Int {

@@ -14,9 +14,15 @@ pub Recording is Json
 pub const largest_audio = 32 << 20
 
 // Starts the server, and waits until it says that it's ready.
-pub fn start() -> exec.Child {
+pub fn start(variables: List<exec.EnvVar> = []) -> exec.Child {
   program = settings.program("PROGRAM") else panic("PROGRAM isn't set")
-  options = exec.Start { output: :pipe, error: :inherit, overrides: exec.any_environment() }
+  options = exec.Start {
+    output: :pipe,
+    error: :inherit,
+    settings: variables,
+    overrides: exec.any_environment(),
+  }
+
   :started(server) = exec.start(program, options) else panic("the server didn't start")
   if Exec.stream(server, :output)?.next() is none { panic("the server didn't start") }
   server
@@ -40,4 +46,19 @@ pub fn upload_status(api: web.Client, path: Url, audio: [u8]) -> Int {
   sent = api.send(path, web.Request { method: "POST", body: :bytes("audio/ogg", audio) })
   :response(response) = sent else panic("an upload got no response")
   response.status
+}
+
+// Ten members make one chain of 999 retellings, with the longest titles. Each lists 20 varieties.
+pub fn retell_to_one_below_the_limit(url: Url, tip: Str) {
+  title = "ñ".repeat(120)
+  for member in 0..10 {
+    api = join(url, "member{member}", List.filled_by(20, i => "v{member + i}"))
+    for source in member * 100..min((member + 1) * 100, 999) {
+      _ = upload(
+        api,
+        "/tips/{tip}/recordings/{source}/retellings?variety=es&title={title}",
+        "retold",
+      )
+    }
+  }
 }
