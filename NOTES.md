@@ -10,10 +10,6 @@
   reply names who was counted, but a stranger who compares their suggestions before and after a
   neighbor joins sees which varieties that neighbor listed. Hiding that would take rounded counts,
   or approved volunteers.
-- **Should a limit hold up a correction?** Here three can, and the wrong advice stays current in the
-  meantime. A speaker whose quota is full has to withdraw something first. A full server refuses
-  every correction. A volunteer can't correct their retelling once the tip has no room for them. The
-  alternative is a way to mark a recording outdated without uploading another.
 - **Should withdrawing an original, or leaving, outdate its retellings?** Here it doesn't. They're
   still served, and volunteers are asked to retell them further. Once the speaker has left, or has
   lost their password, which can't be reset, nobody can correct the tip.
@@ -42,6 +38,8 @@
    suggestion that reaches the most comes first.
 6. A recording that the service has accepted isn't lost, and keeps its place in its chain.
 7. My list of languages is shown only to me. Volunteers see only counts of members.
+8. Once I retract my recording, nobody is served it or anything retold from it, or is asked to retell
+   one of them. Nobody else can retract it, and nothing outside its branch changes.
 
 ## Other rules
 - Every member may hear every tip.
@@ -59,11 +57,17 @@
 - A volunteer may correct their own retelling. The correction keeps its source, and only that branch
   is outdated.
 - An outdated recording can't be retold or corrected (409), even if the upload began before it was
-  outdated.
-- Withdrawing a recording leaves its retellings current, so wrong advice has to be corrected. A
-  withdrawn recording can't be retold, but can still be corrected.
+  outdated. The one exception is that a speaker may correct their latest original after retracting
+  it, within the usual limits. The tip is then current from that correction.
+- A retraction can't be undone. No quota or full tip refuses it, it uses up no limit, and on a full
+  server it works wherever a withdrawal would. It ignores an `Idempotency-Key`, since a repeat
+  changes nothing.
+- A retracted recording is refused with the same `outdated` as a corrected one, and
+  `?even_if_outdated=true` still plays it until it's withdrawn.
+- Withdrawing a recording leaves its retellings current, so wrong advice has to be corrected or
+  retracted. A withdrawn recording can't be retold, but can still be corrected or retracted.
 - A member who leaves has all of their recordings withdrawn, which can take a few seconds. A tip
-  with no audio left is removed, so it can then only be shared anew, and not corrected.
+  with no audio left is removed, so it can then only be shared anew, and not corrected or retracted.
 - Audio is stored as it was sent, and isn't checked to be sound. It's 1 byte to 32 MiB, and a title
   is at most 120 characters. Its Content-Type is kept without parameters, such as `;rate=8000`.
 - A member may store 1 GiB, in 100,000 recordings. Outdated ones count until they're withdrawn. Past

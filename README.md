@@ -33,6 +33,9 @@ curl $api/tips/$tip/closest/audio -H "$celia" -o heard.ogg
 # Ana corrects it, and Celia is now told that the Spanish is outdated.
 curl "$api/tips/$tip/recordings/0/correction?variety=quz" -H "$ana" -H "$ogg" --data-binary @tip.ogg
 curl $api/tips/$tip/closest -H "$celia"
+
+# Ana then finds that the correction, which is recording 2, is wrong too, and takes it back.
+curl -X POST $api/tips/$tip/recordings/2/retraction -H "$ana"
 ```
 
 ## Routes
@@ -47,8 +50,9 @@ All but `/join`, `/login` and `/healthz` need the token. A refusal is `{"error":
 | `POST /tips` | Uploads a new tip, as its recording 0 |
 | `POST /tips/:id/recordings/:number/retellings` | Uploads a retelling made from that recording |
 | `POST /tips/:id/recordings/:number/correction` | Uploads a replacement for your recording, and outdates it and its descendants |
+| `POST /tips/:id/recordings/:number/retraction` | Outdates your recording and its descendants, with nothing in its place. It has no body, answers 200 with that recording, and is safe to retry |
 | `DELETE /tips/:id/recordings/:number` | Withdraws your recording's audio and title |
-| `GET /tips?limit=&from=` | Tips, newest first, each with its `original` and your `closest`. Pass `next` as `from` |
+| `GET /tips?limit=&from=` | Tips, newest first, each with its latest `original` and your `closest`. A retracted tip's are outdated and null. Pass `next` as `from` |
 | `GET /tips/:id` | All of a tip's recordings, each with its `source`, `retellings` and `outdated` |
 | `GET /tips/:id/closest`, `…/closest/audio` | The current recording with the fewest retellings that you understand. If there's none, 404 `outdated` or `not_retold` |
 | `GET /tips/:id/recordings/:number/audio` | That recording. An outdated one is 410, unless you add `?even_if_outdated=true` |
@@ -59,10 +63,14 @@ An upload's body is the audio, with an `audio/…` Content-Type. Its query has t
 
 ## What's proved
 
-**Chains and corrections**
+**Chains, corrections and retractions**
 - Every chain leads back to an original, and its count of retellings is exact.
-- A correction marks the old recording and all of its descendants outdated, and no other. No current
-  recording descends from an outdated one.
+- A correction or a retraction marks the old recording and all of its descendants outdated, and no
+  other. No current recording descends from an outdated one.
+- A tip accepts a retraction from the recording's maker and nobody else, however full it is. It adds
+  nothing, and changes nothing if the recording is already outdated.
+- Only the latest original can be current. It's the only recording that can be corrected once it's
+  outdated.
 - No route changes another member's languages, adds or removes audio in another's name, outdates
   anything but the caller's recordings and their descendants, or makes an outdated recording current
   again. These are also checked at every save.
@@ -99,8 +107,8 @@ on whether a tip has room, but how much room it has is only tested.
 
 ## What's only tested
 
-- That each handler passes on the right member and inputs, saves the change, such as a correction,
-  and sends the answer. Random histories, in which members also leave, are compared with a plain
+- That each handler passes on the right member and inputs, saves the change, such as a correction
+  or a retraction, and sends the answer. Random histories, in which members also leave, are compared with a plain
   model. That also covers `GET /tips` and `GET /tips/:id`, and that tied suggestions go by the older
   tip and then the volunteer's list.
 - That a saved copy (`If-None-Match`) or a resumed download (`Range` and `If-Range`) gets the whole
@@ -115,7 +123,10 @@ on whether a tip has room, but how much room it has is only tested.
 - Sign-in, the size limits, each refusal's status and code, and the removal of a member's recordings
   when they leave.
 - That accepted recordings survive crashes, power losses and simultaneous uploads, and that a
-  correction is saved whole or not at all, even on a full disk.
+  correction or a retraction is saved whole or not at all, even on a full disk.
+- That a retraction works when its maker's quota is full, and when the built server's memory is
+  (slow/full.stet, which is run by hand). With little memory, a full server refuses to retract or
+  withdraw from a very long chain. At 256 MB, it did both for one of 1,000.
 - The largest recording and the longest chain, through the built program.
 - That suggestions stay within a request's memory, with 150,000 tips or many mixes of varieties.
 

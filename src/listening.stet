@@ -79,7 +79,7 @@ spec fn can_be_served(state: State, member: Str, id: Str) -> Bool {
     and any recording in tip.recordings { can_follow(state.listed_by(member), recording) }
 }
 
-// The refusal tells a listener whether what they may have heard before has been corrected.
+// The refusal tells a listener whether what they may have heard before is outdated.
 fn served_to(state: State, member: Str, id: Str) -> (Size, Recording) {
   tip = state.tip(id)
   understands = state.profile_of(member).understands
@@ -88,7 +88,7 @@ fn served_to(state: State, member: Str, id: Str) -> (Size, Recording) {
   if tip.recordings.any(each => each.is_outdated and understands.has(each.variety)) {
     fail error.new(
       404,
-      "this tip was corrected, and isn't in your languages again yet",
+      "this tip was corrected or retracted, and isn't in your languages again yet",
       code: "outdated",
     )
   }
@@ -111,7 +111,7 @@ fn play(
   send_audio(request, note, edit out)
 }
 
-// A link that was saved before a correction mustn't go on playing the old advice.
+// A link that was saved before a correction or a retraction mustn't go on playing the old advice.
 pub fn note_at(state: State, id: Str, number: Int, playback: Playback) -> VoiceNote {
   spec named = state.recording_at(id, number)
   claim succeeds
@@ -122,7 +122,11 @@ pub fn note_at(state: State, id: Str, number: Int, playback: Playback) -> VoiceN
 
   recording = state.recording(id, number)
   if recording.is_outdated and not playback.even_if_outdated {
-    fail error.new(410, "that recording is outdated by a correction", code: "outdated")
+    fail error.new(
+      410,
+      "that recording is outdated by a correction or a retraction",
+      code: "outdated",
+    )
   }
 
   note_of(recording)

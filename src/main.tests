@@ -309,9 +309,11 @@ test "a saved copy or a resumed download gives way to the correction" with scena
   })
 }
 
+type Ending = corrected | retracted | withdrawn
+
 test "a saved copy or a resumed download is refused once it's outdated or withdrawn"
     with scenarios {
-  is_corrected = each(true, false)
+  ending = each(Ending.all)
   with_server(() => {
     (ana, beto, celia) = (sign_up("ana"), sign_up("beto"), member("celia", ["es"]))
     path = share(ana, "quz", "words")
@@ -322,10 +324,10 @@ test "a saved copy or a resumed download is refused once it's outdated or withdr
       expect resume(celia, audio, saved).status() == 206
     }
 
-    if is_corrected {
-      expect correct(ana, path, 0, "quz").status() == 201
-    } else {
-      expect beto.delete("{path}/recordings/1").status() == 204
+    match ending {
+      :corrected => expect correct(ana, path, 0, "quz").status() == 201
+      :retracted => expect retract(ana, path, 0).status() == 200
+      :withdrawn => expect beto.delete("{path}/recordings/1").status() == 204
     }
 
     for (audio, saved, status) in copies {
@@ -947,6 +949,7 @@ fn set_up_customer(name: Str) -> Customer {
   path = share(owner, "quz", "{name} speaks")
   expect retell(owner, path, 0, "es").status() == 201
   expect correct(owner, path, 1, "es").status() == 201
+  expect retract(owner, path, 2).status() == 200
   expect owner.delete("{path}/recordings/1").status() == 204
   _ = member("{name}_neighbor", ["ayr"])  // so that there's something to suggest
   Customer { people: [owner], leavers: [(spare, spare.new_request("POST", "/logout", ""))] }
@@ -960,11 +963,12 @@ test "each route keeps members apart" with scenarios {
   ])
 }
 
-// Shares a tip in Quechua, retells it, and corrects the retelling.
+// Shares a tip in Quechua, retells it, corrects the retelling, and retracts the wrong one.
 fn record_a_tip(client: TestClient) {
   path = share(client, "quz", "words")
   expect retell(client, path, 0, "es").status() == 201
   expect correct(client, path, 1, "es").status() == 201
+  expect retract(client, path, 1).status() == 200
 }
 
 test "a member who doesn't volunteer can't tell anything about another's languages" with scenarios {

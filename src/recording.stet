@@ -1,4 +1,4 @@
-// The routes that add and withdraw recordings. An upload has the audio as its body.
+// The routes that add, retract and withdraw recordings. An upload has the audio as its body.
 import error
 import server/attachments
 import server/http { Created, Reply, Request, Response, SignedIn }
@@ -19,6 +19,7 @@ pub fn add_routes(edit router: http.Router<Text>) {
     group.write_stream("POST /tips/:id/recordings/:number/correction", correct)
   })
 
+  router.write("POST /tips/:id/recordings/:number/retraction", retract)
   router.write("DELETE /tips/:id/recordings/:number", withdraw)
 }
 
@@ -83,6 +84,20 @@ fn correct(
       created(state, id, added)
     },
   )
+}
+
+// A repeat changes nothing, so it needs no idempotency key, and mustn't take up room to save one.
+fn retract(caller: SignedIn<Text>, request: Request, id: Str, number: Int) -> Response {
+  database.write(request, rules.caller(caller).ignore_idempotency_key(), (state, tx) => {
+    tx.allow_when_full()
+    var edited = state.tip(id)
+    was_current = edited.retract(number, tx.user_id) catch reason { fail views.refusal(reason) }
+
+    // Made before saving, so that a full server needn't find room for another copy of the tip.
+    shown = views.recording(id, number, edited.recordings[number])
+    if was_current { state.tips.put(id, edited) }
+    http.json_of(200, shown)
+  })
 }
 
 fn withdraw(caller: SignedIn<Text>, request: Request, id: Str, number: Int) -> Response {

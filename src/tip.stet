@@ -17,7 +17,7 @@ pub data Recording {
   note: VoiceNote?,  // None once it's withdrawn. The recording still keeps its place in the chain.
   source: Size?,  // The number of the recording that it was made from. An original has none.
   retellings: Size,  // How many steps it is from an original.
-  is_outdated: Bool = false,  // It was corrected, or descends from a recording that was.
+  is_outdated: Bool = false,  // It was corrected or retracted, or descends from one that was.
 }
 
 pub fn Recording.is_playable(self) -> Bool { not @is_outdated and @note is not none }
@@ -38,8 +38,17 @@ pub type Tip { pub readonly recordings: List<Recording> }
       recording.is_outdated
     }
   }
-  // Exactly one original is current.
-  claim @recordings.count(each => each.source is none and not each.is_outdated) == 1
+  // Only the latest original can be current.
+  claim every number, recording in @recordings {
+    if recording.source is none and not recording.is_outdated {
+      is_latest_original(@recordings, number)
+    }
+  }
+
+fn is_latest_original(recordings: [Recording], number: Int) -> Bool {
+  0 <= number < recordings.size
+    and every at in number..recordings.size { (recordings[at].source is none) == (at == number) }
+}
 
 pub Tip is store.Row, Equal
 
@@ -69,12 +78,11 @@ fn Upload.as_recording(self, source: Size?, retellings: Size) -> Recording {
   Recording { by: @by, variety: @variety, made: @made, note: @note, source, retellings }
 }
 
-// The number of the speaker's latest recording of the tip.
+// The number of the speaker's latest recording of the tip. It's current unless they retracted it.
 pub fn Tip.original(self) -> Size {
-  claim @recordings[result].source is none and not @recordings[result].is_outdated
+  claim is_latest_original(@recordings, result)
 
-  @recordings.find_where(each => each.source is none and not each.is_outdated)
-    else panic("a tip has a current original")
+  @recordings.find_last_where(each => each.source is none) else panic("a tip has an original")
 }
 
 pub fn Tip.refusal_to_retell(self, source: Int, member: Str) -> Refusal? {
@@ -112,17 +120,20 @@ pub fn Tip.retell(edit self, source: Int, upload: Upload) -> Size {
 }
 
 pub fn Tip.refusal_to_correct(self, number: Int, member: Str) -> Refusal? {
-  // However full of retellings a tip is, its speaker has room to correct it.
-  claim if @recordings.get(number) is some(named)
-      and named.by == member
-      and named.source is none
-      and not named.is_outdated {
+  // However full of retellings a tip is, its speaker has room to correct it, even once it's
+  // retracted.
+  claim if is_latest_original(@recordings, number) and @recordings[number].by == member {
     result is none or @recordings.count(each => each.source is none) >= 100
+  }
+
+  // No other outdated recording can be corrected.
+  claim if result is none and @recordings[number].is_outdated {
+    is_latest_original(@recordings, number)
   }
 
   recording = @recordings.get(number) else return :no_such_recording
   if recording.by != member { return :not_yours }
-  if recording.is_outdated { return :outdated }
+  if recording.is_outdated and number != @original() { return :outdated }
 
   has_room = if recording.source is none {
     @recordings.count(each => each.source is none) < max_originals
@@ -148,7 +159,7 @@ pub fn Tip.correct(edit self, number: Int, upload: Upload) -> Size {
   // The old recording and all of its descendants are marked, and nothing else changes.
   claim if succeeds {
     every at in 0..before.size {
-      identical(@recordings[at], after_correction(before, at, number))
+      identical(@recordings[at], after_outdating(before, at, number))
     }
   }
 
@@ -157,6 +168,31 @@ pub fn Tip.correct(edit self, number: Int, upload: Upload) -> Size {
   mark_outdated(edit @recordings, number)
   @recordings.push(replacement)
   @recordings.size - 1
+}
+
+// Takes back what the recording `number` said, with nothing in its place. Returns whether that
+// changed anything.
+pub fn Tip.retract(edit self, number: Int, member: Str) -> Bool {
+  spec before = old @recordings
+  claim succeeds == (before.get(number) is some(recording) and recording.by == member)
+  claim if fails { identical(self, old self) }
+  claim @recordings.size == before.size
+
+  // The recording and all of its descendants are marked, and nothing else changes.
+  claim if succeeds {
+    every at in 0..before.size {
+      identical(@recordings[at], after_outdating(before, at, number))
+    }
+  }
+
+  claim if succeeds { result == not before[number].is_outdated }
+  claim if succeeds { result or identical(@recordings, before) }
+
+  recording = @recordings.get(number) else fail Refusal.no_such_recording
+  if recording.by != member { fail Refusal.not_yours }
+  was_current = not recording.is_outdated
+  mark_outdated(edit @recordings, number)
+  was_current
 }
 
 // Whether the recording `number` is `ancestor`, or was retold from it in any number of steps.
@@ -170,16 +206,16 @@ spec fn descends_from(recordings: [Recording], number: Int, ancestor: Int) -> Bo
     and descends_from(recordings, source, ancestor)
 }
 
-spec fn after_correction(recordings: [Recording], number: Int, corrected: Int) -> Recording {
+spec fn after_outdating(recordings: [Recording], number: Int, root: Int) -> Recording {
   recording = recordings[number]
   Recording {
     ..recording,
-    is_outdated: recording.is_outdated or descends_from(recordings, number, corrected),
+    is_outdated: recording.is_outdated or descends_from(recordings, number, root),
   }
 }
 
 // A source comes before its retellings, so one pass reaches every descendant.
-fn mark_outdated(edit recordings: List<Recording>, corrected: Int) {
+fn mark_outdated(edit recordings: List<Recording>, root: Int) {
   proved require every number, recording in recordings {
     if recording.source is some(source) {
       source < number and if recordings[source].is_outdated { recording.is_outdated }
@@ -188,19 +224,15 @@ fn mark_outdated(edit recordings: List<Recording>, corrected: Int) {
 
   spec before = old recordings
   claim recordings.size == before.size
-  claim every at in 0..before.size {
-    identical(recordings[at], after_correction(before, at, corrected))
-  }
+  claim every at in 0..before.size { identical(recordings[at], after_outdating(before, at, root)) }
 
   for number in 0..recordings.size {
     // The earlier recordings are settled, and the later ones are as they were.
-    invariant every at in 0..number {
-      identical(recordings[at], after_correction(before, at, corrected))
-    }
+    invariant every at in 0..number { identical(recordings[at], after_outdating(before, at, root)) }
 
     invariant every at in number..before.size { identical(recordings[at], before[at]) }
 
-    if number == corrected
+    if number == root
         or (recordings[number].source is some(source) and recordings[source].is_outdated) {
       recordings[number].is_outdated = true
     }

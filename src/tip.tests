@@ -21,4 +21,7 @@ test "a speaker can correct a tip 99 times" {
   var tip = Tip(spoken("ana", "quz"))
   for number in 0..99 { _ = tip.correct(number, spoken("ana", "quz")) }
   expect tip.correct(99, spoken("ana", "quz")) fails :full
+
+  expect tip.retract(99, "ana") and not tip.retract(99, "ana")
+  expect tip.correct(99, spoken("ana", "quz")) fails :full
 }

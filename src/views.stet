@@ -79,7 +79,8 @@ pub fn refusal(reason: Refusal) -> error.Error {
     :no_such_recording => error.not_found()
     :not_yours =>
       error.forbidden("only the member who made a recording can change it", code: "not_yours")
-    :outdated => error.conflict("that recording is outdated by a correction", code: "outdated")
+    :outdated =>
+      error.conflict("that recording is outdated by a correction or a retraction", code: "outdated")
     :withdrawn => error.conflict("that recording was withdrawn", code: "withdrawn")
     :full => error.conflict("this tip has no room for another of your recordings", code: "tip_full")
   }

@@ -47,18 +47,3 @@ pub fn upload_status(api: web.Client, path: Url, audio: [u8]) -> Int {
   :response(response) = sent else panic("an upload got no response")
   response.status
 }
-
-// Ten members make one chain of 999 retellings, with the longest titles. Each lists 20 varieties.
-pub fn retell_to_one_below_the_limit(url: Url, tip: Str) {
-  title = "ñ".repeat(120)
-  for member in 0..10 {
-    api = join(url, "member{member}", List.filled_by(20, i => "v{member + i}"))
-    for source in member * 100..min((member + 1) * 100, 999) {
-      _ = upload(
-        api,
-        "/tips/{tip}/recordings/{source}/retellings?variety=es&title={title}",
-        "retold",
-      )
-    }
-  }
-}

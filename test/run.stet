@@ -5,9 +5,7 @@ import json { Json }
 import settings
 import unix
 import web
-import ./built {
-  Recording, join, largest_audio, retell_to_one_below_the_limit, start, upload, upload_status,
-}
+import ./built { Recording, join, largest_audio, start, upload, upload_status }
 
 data Tip is Json { recordings: List<Recording> }
 data Suggestion is Json { record_in: Text, reach: Int }
@@ -19,6 +17,21 @@ fn share_largest_recording(speaker: web.Client, audio: [u8]) -> Text {
   }
 
   upload(speaker, "/tips?variety=quz", audio).tip
+}
+
+// Ten members make one chain of 999 retellings, with the longest titles. Each lists 20 varieties.
+fn retell_to_one_below_the_limit(url: Url, tip: Str) {
+  title = "ñ".repeat(120)
+  for member in 0..10 {
+    api = join(url, "member{member}", List.filled_by(20, i => "v{member + i}"))
+    for source in member * 100..min((member + 1) * 100, 999) {
+      _ = upload(
+        api,
+        "/tips/{tip}/recordings/{source}/retellings?variety=es&title={title}",
+        "retold",
+      )
+    }
+  }
 }
 
 fn main() {

@@ -1,9 +1,12 @@
-// Fills the built server's memory, and then takes back tips, starting with the largest kind.
+// Fills the built server's memory, and then retracts tips. Its 50,000 uploads can take minutes.
+// After `stet build`, run it from the project's top:
+//
+//     PROGRAM=$PWD/tmp/main DATA=$(mktemp -d) URL=http://127.0.0.1:8080 stet run slow/full.stet
 import exec
 import json
 import settings
 import web
-import ./built { Recording, join, retell_to_one_below_the_limit, start, upload }
+import ../test/built { Recording, join, start, upload }
 
 // Shares tips until the server has no room for another, and returns their ids.
 fn fill(speaker: web.Client) -> List<Text> {
@@ -23,12 +26,17 @@ fn fill(speaker: web.Client) -> List<Text> {
 
 fn main() {
   url = settings.url("URL") else panic("URL isn't set")
-  server = start([exec.EnvVar { name: "STET_MEMORY", value: "32M" }])
+  server = start([exec.EnvVar { name: "STET_MEMORY", value: "64M" }])
   speaker = join(url, "ana", ["quz"])
-  largest = upload(speaker, "/tips?variety=quz", "a").tip
-  retell_to_one_below_the_limit(url, largest)
 
-  for tip in [largest] + fill(speaker) {
+  // A request gets so little of a full 64 MB that a much longer chain can't be withdrawn either.
+  retold = upload(speaker, "/tips?variety=quz", "a").tip
+  for source in 0..50 {
+    _ = upload(speaker, "/tips/{retold}/recordings/{source}/retellings?variety=es", "a")
+  }
+
+  shared = fill(speaker)
+  for tip in [retold] + shared.first_items(100) {
     reply = speaker.request("/tips/{tip}/recordings/0/retraction", web.Request { method: "POST" })
     if not json.decode<Recording>(reply.body).outdated { panic("a retracted tip is current") }
   }
