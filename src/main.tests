@@ -832,6 +832,40 @@ test "only its maker can retract a recording, and they can after withdrawing it"
   })
 }
 
+fn seek(client: TestClient, path: Str, range: Str) -> Reply {
+  client.with_header("range", "bytes={range}").get(path)
+}
+
+test "a player can seek in a recording's own link, but not in the closest one's" with scenarios {
+  with_server(() => {
+    Village { ana, path, .. } = village()
+    link = "{path}/recordings/0/audio"
+    middle = seek(ana, link, "2-4")
+    expect middle.status() == 206 and middle.body == "234"
+    expect middle.header("content-range") == "bytes 2-4/10"
+    end = seek(ana, link, "-2")
+    expect end.status() == 206 and end.body == "89"
+    expect seek(ana, link, "10-").status() == 416
+
+    whole = seek(ana, "{path}/closest/audio", "2-4")
+    expect whole.status() == 200 and whole.body == "0123456789"
+  })
+}
+
+test "seeking is refused once a recording is outdated or withdrawn" with scenarios {
+  with_server(() => {
+    Village { ana, path, .. } = village()
+    link = "{path}/recordings/0/audio"
+    expect correct(ana, path, 0, "quz").status() == 201
+    expect refusal_in(seek(ana, link, "2-4")) == "410 outdated"
+    anyway = seek(ana, "{link}?even_if_outdated=true", "2-4")
+    expect anyway.status() == 206 and anyway.body == "234"
+
+    expect ana.delete("{path}/recordings/0").status() == 204
+    expect refusal_in(seek(ana, "{link}?even_if_outdated=true", "2-4")) == "410 withdrawn"
+  })
+}
+
 type Limit = bytes | recordings | room_in_tip
 
 // Has `maker` use up a limit, and returns the code that their uploads then get.
