@@ -852,6 +852,54 @@ test "a player can seek in a recording's own link, but not in the closest one's"
   })
 }
 
+// A reply's headers, apart from those that depend on its time or its range.
+fn lasting_headers(reply: Reply) -> List<Text> {
+  varying = ["HTTP/", "date:", "content-length:", "content-range:"]
+  lines = reply.header_text.lines().filter(line => not varying.any(name => line.starts_with(name)))
+  lines.map(line => "{line}").sorted()
+}
+
+// The closest recording's reply is the library's own, so it shows which headers protect a listener.
+// A browser might run audio/xml, so the library sends that as plain text.
+test "every range of a link is that part of that recording, with the whole one's headers"
+    with scenarios {
+  media_type = each("audio/ogg", "audio/xml")
+  with_server(() => {
+    ana = member("ana", ["quz"])
+    shared = ana.with_header("content-type", media_type)
+      .call_with_bytes("POST", "/tips?variety=quz", "abcde")
+    path = "/tips/{shared.text_at("tip")}"
+    whole = ana.get("{path}/closest/audio")
+    expect whole.header("content-security-policy").starts_with("sandbox")
+    expect correct(ana, path, 0, "quz", "vwxyz").status() == 201
+
+    link = "{path}/recordings/0/audio?even_if_outdated=true"
+    for first in 0..7 {
+      var ranges: List<(Text, Int)> = [("{first}-", 5)]
+      for last in first..7 { ranges.push(("{first}-{last}", min(last + 1, 5))) }
+      if first < 5 { ranges.push(("-{5 - first}", 5)) }
+      for (range, upto) in ranges {
+        part = seek(ana, link, range)
+        if first >= 5 {
+          expect part.status() == 416 and part.header("content-range") == "bytes */5"
+          continue
+        }
+
+        expect part.status() == 206 and part.body == "abcde"[first..upto]
+        expect part.header("content-range") == "bytes {first}-{upto - 1}/5"
+        expect lasting_headers(part) == lasting_headers(whole)
+      }
+    }
+
+    // Several ranges, or a range of some other recording, get all of this one.
+    of_other = ana.with_header("if-range", ana.get("{path}/closest/audio").header("etag"))
+    for reply in [ana.get(link), seek(ana, link, "0-1,3-4"), seek(of_other, link, "2-4")] {
+      expect reply.status() == 200 and reply.body == "abcde"
+      expect lasting_headers(reply) == lasting_headers(whole)
+    }
+  })
+}
+
 test "seeking is refused once a recording is outdated or withdrawn" with scenarios {
   with_server(() => {
     Village { ana, path, .. } = village()
