@@ -22,9 +22,6 @@
   - One account can fill its quota with tips in different mixes of varieties, and so make every
     volunteer wait seconds for suggestions (README.md has the times). A request is given 30 s.
   - Enough accounts can fill the server, or inflate a variety's reach.
-- **Do listeners' players need to seek?** A `Range` request without `If-Range` gets the whole
-  recording, so that a correction is never spliced onto the old audio. A player that insists on
-  ranges would have to download the recording first.
 - **Do neighboring varieties count as understood?** Here they don't: someone who lists only `quz`
   (Cusco Quechua) isn't served `quy` (Ayacucho Quechua). They can list both.
 
@@ -40,6 +37,7 @@
 7. My list of languages is shown only to me. Volunteers see only counts of members.
 8. Once I retract my recording, nobody is served it or anything retold from it, or is asked to retell
    one of them. Nobody else can retract it, and nothing outside its branch changes.
+9. A player is never sent part of one recording as if it were part of another.
 
 ## Other rules
 - Every member may hear every tip.
@@ -75,4 +73,5 @@
 - A tip holds 1,000 retellings, at most 100 of them from one member, and 99 corrections by its
   speaker. Outdated and withdrawn ones count. Past that, an upload gets 409 `tip_full`, and the tip
   isn't suggested to that member. Reach doesn't ask whether a route's second step would have room.
-- A `Range` request for audio is honored only along with `If-Range`, as when a download is resumed.
+- A request for several ranges, or with an `If-Range` that isn't the recording's ETag, gets the whole
+  recording.

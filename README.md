@@ -55,11 +55,15 @@ All but `/join`, `/login` and `/healthz` need the token. A refusal is `{"error":
 | `GET /tips?limit=&from=` | Tips, newest first, each with its latest `original` and your `closest`. A retracted tip's are outdated and null. Pass `next` as `from` |
 | `GET /tips/:id` | All of a tip's recordings, each with its `source`, `retellings` and `outdated` |
 | `GET /tips/:id/closest`, `…/closest/audio` | The current recording with the fewest retellings that you understand. If there's none, 404 `outdated` or `not_retold` |
-| `GET /tips/:id/recordings/:number/audio` | That recording. An outdated one is 410, unless you add `?even_if_outdated=true` |
+| `GET /tips/:id/recordings/:number/audio` | That recording. An outdated one is 410, unless you add `?even_if_outdated=true`. A single `Range` gets 206, or 416 if it starts past the end |
 | `GET /suggestions?limit=` | For a volunteer: a `source`, the variety to `record_in`, and its `reach`, which is `direct` plus `two_step` |
 
 An upload's body is the audio, with an `audio/…` Content-Type. Its query has the `variety`, such as
 `quz`, `ayr` or `es-pe`, and may have a `title`. Send an `Idempotency-Key` header to retry it safely.
+
+**A player should use the `audio` link from `…/closest`,** which always names the same recording, so
+it can seek. `…/closest/audio` can change between two requests, so it sends the whole recording
+unless the `Range` comes with an `If-Range` that names it.
 
 ## What's proved
 
@@ -113,6 +117,8 @@ on whether a tip has room, but how much room it has is only tested.
   tip and then the volunteer's list.
 - That a saved copy (`If-None-Match`) or a resumed download (`Range` and `If-Range`) gets the whole
   correction or a refusal, and that caches are told to ask before each use.
+- That a range of a recording's link is those bytes of that recording, with the same protective
+  headers as the whole.
 - That uploads' replies give away nothing of another member's languages, and that suggestions don't
   tell which member has which list. Those tests run the server twice with different lists, and
   compare what every route tells the others. Another checks that a list isn't logged, and is gone

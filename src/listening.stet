@@ -2,6 +2,7 @@
 import error
 import json { Json }
 import server/attachments
+import server/blobs
 import server/http { Request, SignedIn }
 import server/verbs { Verbs }
 import ./closest { can_follow, closest, is_closest }
@@ -59,7 +60,10 @@ pub fn closest_view(state: State, member: Str, id: Str) -> RecordingView {
 
 fn play_closest(caller: SignedIn<Text>, edit out: http.Stream, request: Request, id: Str) {
   note = database.read(request, state => closest_note(state, caller.id, id))
-  send_audio(request, note, edit out)
+
+  // The closest recording can change between two requests, so this only sends a range if If-Range
+  // names it. It also answers If-None-Match, so it has to come after the checks above.
+  attachments.show(request, database.upload_folder(), note.file, note.media_type, edit out)
 }
 
 pub fn closest_note(state: State, member: Str, id: Str) -> VoiceNote {
@@ -108,7 +112,11 @@ fn play(
   playback: Playback,
 ) {
   note = database.read(request, state => note_at(state, id, number, playback))
-  send_audio(request, note, edit out)
+
+  // A recording's audio is never replaced (State.rules), so this may send any range. The headers
+  // are those of `attachments.show`.
+  headers = http.user_file(note.media_type, []).header("cache-control", "no-cache")
+  blobs.send_with_headers(request, database.upload_folder(), note.file.blob, headers, edit out)
 }
 
 // A link that was saved before a correction or a retraction mustn't go on playing the old advice.
@@ -134,9 +142,4 @@ pub fn note_at(state: State, id: Str, number: Int, playback: Playback) -> VoiceN
 
 fn note_of(recording: Recording) -> VoiceNote {
   recording.note else fail error.new(410, "that recording was withdrawn", code: "withdrawn")
-}
-
-// This also answers If-None-Match and If-Range, so it has to come after the checks above.
-fn send_audio(request: Request, note: VoiceNote, edit out: http.Stream) {
-  attachments.show(request, database.upload_folder(), note.file, note.media_type, edit out)
 }

@@ -63,6 +63,10 @@ fn main() {
   if recordings.count(each => each.outdated) != 1_001 { panic("the chain isn't all outdated") }
   played = speaker.request("/tips/{tip}/closest/audio", web.Request { max_body: largest_audio })
   if played.body != audio { panic("the audio has changed") }
+  seeking = web.Request { headers: [("range", "bytes=1-")], max_body: largest_audio }
+  if listener.request("/tips/{tip}/recordings/1001/audio", seeking).body != audio[1..] {
+    panic("a range is wrong")
+  }
 
   // On Windows, :term is a kill.
   stopped = exec.stop(server, :term, 10s)
