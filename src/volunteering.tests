@@ -52,3 +52,43 @@ test "suggestions take an eighth of a request's memory, however many tips and va
   add_tips(edit state, count, width, pool)
   expect asked_within(state, 200, 32 << 20).size == 200
 }
+
+// Each of `members` lists one to three of `pool` varieties, and every tenth volunteers. Each tip is
+// told in `width` of those. Beto volunteers in the first 20.
+fn mixed_store(members: Int, pool: Int, tips: Int, width: Int) -> State {
+  var state = State {}
+  var rng = random.new(1)
+  var varieties = List.filled_by(pool, number => variety(number))
+  state.profiles.put("beto", volunteer(copy varieties[..20]))
+  for number in 0..members {
+    rng.shuffle(edit varieties)
+    understands = copy varieties[..1 + rng.below(3)]
+    state.profiles.put("{number}", Profile { understands, is_volunteer: number % 10 == 0 })
+  }
+
+  for number in 0..tips {
+    rng.shuffle(edit varieties)
+    var tip = Tip(spoken("ana", varieties[0]))
+    for each in varieties[1..width] { _ = tip.retell(0, spoken("ana", each)) }
+    state.tips.put(number.zero_pad(32), tip)
+  }
+
+  state
+}
+
+// Beto's suggestions. The test fails if working them out takes more than `cpu`. A test measures
+// that in steps, so it's the same on any machine.
+fn asked_in_time(state: State, cpu: Duration) -> List<Suggestion> {
+  tasks.isolated(limits: tasks.Limits { cpu: :total(cpu) }, () => best_for(state, "beto", 200))
+}
+
+// Going through every group of members for each count gives these answers too, but takes over 8 s.
+test "one account's 20,000 mixes of varieties don't make a volunteer wait" {
+  set_time_limit(120s)
+  asked = asked_in_time(mixed_store(members: 300, pool: 40, tips: 20_000, width: 4), 2s)
+  expect asked[..2].map(each => (each.tip, each.variety, each.reach.total, each.reach.direct))
+    == [(6_238.zero_pad(32), "v2", 84, 11), (640.zero_pad(32), "v2", 83, 11)]
+  expect asked.sum(each => each.tip.to_int() else panic("ids are numbers")) == 1_836_239
+  expect asked.sum(each => each.reach.total) == 16_287
+  expect asked.sum(each => each.reach.direct) == 2_089
+}
