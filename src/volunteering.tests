@@ -92,3 +92,10 @@ test "one account's 20,000 mixes of varieties don't make a volunteer wait" {
   expect asked.sum(each => each.reach.total) == 16_287
   expect asked.sum(each => each.reach.direct) == 2_089
 }
+
+// No two tips share a count here, so only quick counting helps, whatever the store's shape.
+test "500 tips in new mixes take under a second, with up to 5,000 members" {
+  set_time_limit(120s)
+  (members, pool, width) = (each(1_000, 5_000), each(25, 200), each(4, 12))
+  expect not asked_in_time(mixed_store(members, pool, 500, width), 1s).is_empty()
+}
