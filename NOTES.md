@@ -19,8 +19,8 @@
   - The first retelling in a variety is served ahead of equally close later ones, even if it's
     noise, and nobody is asked for another.
   - Ten accounts can use up a tip's 1,000 retellings for good, even if they then leave.
-  - One account can fill its quota with tips in different mixes of varieties, and so make every
-    volunteer wait seconds for suggestions (README.md has the times). A request is given 30 s.
+  - One account can fill its quota with tips in different mixes of varieties, and so slow every
+    volunteer's suggestions (README.md has the times).
   - Enough accounts can fill the server, or inflate a variety's reach.
 - **Do neighboring varieties count as understood?** Here they don't: someone who lists only `quz`
   (Cusco Quechua) isn't served `quy` (Ayacucho Quechua). They can list both.

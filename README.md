@@ -135,8 +135,17 @@ on whether a tip has room, but how much room it has is only tested.
   withdraw from a very long chain. At 256 MB, it did both for one of 1,000.
 - The largest recording and the longest chain, through the built program.
 - That suggestions stay within a request's memory, with 150,000 tips or many mixes of varieties.
+- That suggestions from 20,000 mixes of varieties take a limited amount of work.
+
+## How long suggestions take
 
 Suggestions look at every tip, and count the members once for each mix of varieties that tips are
-told in. By hand, with 3,000 members and 110,000 tips in under 200 mixes, they took 0.1 s for a
-volunteer who listed three varieties, and 0.25 s for one who listed 20. With 22,000 mixes, they took
-2 s and 15 s (see NOTES.md).
+told in. So one account that shares tips in many mixes still slows every volunteer down, and more
+so with more members. A request is given 30 s. These were timed by hand. Each member listed one to
+three of 40 varieties, and a tenth of them volunteered.
+
+| Members | Tips | A volunteer of 3 varieties | Of 12 | Of 20 |
+|-|-|-|-|-|
+| 3,000 | 80,000, each told in one or two varieties | 0.03 s | 0.06 s | 0.1 s |
+| 300 | 20,000, each in a different four | 0.03 s | 0.15 s | 0.3 s |
+| 3,000 | 22,000, each in a different four | 0.07 s | 0.8 s | 1.6 s |

@@ -27,7 +27,7 @@ test "an outdated or withdrawn retelling is asked for again, and is never the so
   expect varieties_asked(tip, ["es", "ayr"]) == []
 }
 
-// Counting is the slow part, since it looks at every member's languages.
+// Counting is the slow part, since it goes through the members' languages.
 test "made-up varieties on 1,000 tips cause no more counting than one tip does" {
   var planner = Planner([listener(["quz"]), listener(["es"]), listener(["ayr"])])
   for number in 0..1_000 {
