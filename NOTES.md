@@ -1,29 +1,7 @@
 # Notes
 
 ## Open questions
-- **Does a two-step route count if the other volunteer can already understand the tip?** Here it
-  doesn't. They could retell the tip today, so the suggested recording would open no route, and
-  counting it would ask people for recordings that nobody needs. A route counts when the suggested
-  recording is what lets the other volunteer understand the tip.
-- **May a volunteer work out someone's languages from the counts?** Here they can. The spec asks for
-  each suggestion's reach, which counts members by their languages, and anyone may volunteer. No
-  reply names who was counted, but a stranger who compares their suggestions before and after a
-  neighbor joins sees which varieties that neighbor listed. Hiding that would take rounded counts,
-  or approved volunteers.
-- **Should withdrawing an original, or leaving, outdate its retellings?** Here it doesn't. They're
-  still served, and volunteers are asked to retell them further. Once the speaker has left, or has
-  lost their password, which can't be reset, nobody can correct the tip.
-- **Who keeps out a wrong or harmful recording, or a harmful member?** The spec names no moderator.
-  Anyone may join and record, and only the member who made a recording can correct or withdraw it.
-  Stopping any of these would take invitations or a moderator:
-  - The first retelling in a variety is served ahead of equally close later ones, even if it's
-    noise, and nobody is asked for another.
-  - Ten accounts can use up a tip's 1,000 retellings for good, even if they then leave.
-  - One account can fill its quota with tips in different mixes of varieties, and so slow every
-    volunteer's suggestions (README.md has the times).
-  - Enough accounts can fill the server, or inflate a variety's reach.
-- **Do neighboring varieties count as understood?** Here they don't: someone who lists only `quz`
-  (Cusco Quechua) isn't served `quy` (Ayacucho Quechua). They can list both.
+None.
 
 ## Rules that must always hold
 1. I'm served a tip in a variety that I listed, with the fewest retellings behind it.
@@ -40,14 +18,20 @@
 9. A player is never sent part of one recording as if it were part of another.
 
 ## Other rules
-- Every member may hear every tip.
+- Anyone may join, and every member may hear every tip. There's no moderator: only a recording's
+  maker can correct, retract or withdraw it. So a noisy first retelling is served ahead of equally
+  close later ones, and enough accounts can fill a tip or the server, or inflate a reach.
 - A variety is any tag of up to 35 lower-case letters, digits and hyphens that starts with a letter
   and doesn't end in a hyphen. A member lists at most 20.
+- Varieties match exactly. Someone who lists only `quz` (Cusco Quechua) isn't served `quy` (Ayacucho
+  Quechua), and can list both.
 - A member's list limits what they're asked and served, and not what they may upload.
 - Among equally close recordings, the variety that the listener listed first wins, and then the
   earlier recording.
 - A new listener is a member who can't be served the tip now. That includes volunteers, and those
   who only have an outdated version.
+- A two-step route counts only if the other volunteer can't yet understand the tip.
+- Reach is exact, even though counts can hint at someone's languages.
 - A suggestion's source is the volunteer's own closest recording. Equal reaches go by more direct
   listeners, fewer retellings, the older tip, and then the order of the volunteer's list.
 - Each suggestion's reach is counted as if it were the only one recorded. Nothing is reserved, so
@@ -62,8 +46,10 @@
   changes nothing.
 - A retracted recording is refused with the same `outdated` as a corrected one, and
   `?even_if_outdated=true` still plays it until it's withdrawn.
-- Withdrawing a recording leaves its retellings current, so wrong advice has to be corrected or
-  retracted. A withdrawn recording can't be retold, but can still be corrected or retracted.
+- Withdrawing or leaving outdates nothing, so retellings are still served and suggested. A speaker
+  who wants the advice stopped retracts it first. Once they've left, or lost their password, which
+  can't be reset, nobody can.
+- A withdrawn recording can't be retold, but can still be corrected or retracted.
 - A member who leaves has all of their recordings withdrawn, which can take a few seconds. A tip
   with no audio left is removed, so it can then only be shared anew, and not corrected or retracted.
 - Audio is stored as it was sent, and isn't checked to be sound. It's 1 byte to 32 MiB, and a title

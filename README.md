@@ -2,7 +2,7 @@
 
 An HTTP store for spoken farm tips. Volunteers retell them in other languages, each listener is
 served the closest retelling that they understand, and each volunteer is told what to record next.
-NOTES.md has the open questions and the finer rules.
+NOTES.md has the finer rules.
 
 ## Running it
 
@@ -65,6 +65,12 @@ An upload's body is the audio, with an `audio/…` Content-Type. Its query has t
 it can seek. `…/closest/audio` can change between two requests, so it sends the whole recording
 unless the `Range` comes with an `If-Range` that names it.
 
+**Counts can hint at someone's languages.** No reply names who was counted, but reach is exact, and
+anyone may join and volunteer. A stranger who compares their suggestions before and after a neighbor
+joins can work out which varieties that neighbor listed.
+
+**Withdrawing or leaving doesn't stop a tip's retellings.** To stop the advice, retract it first.
+
 ## What's proved
 
 **Chains, corrections and retractions**
@@ -101,7 +107,7 @@ unless the `Range` comes with an `If-Range` that names it.
 **A member's languages**
 - They make no difference to what another member gets from `GET /me/languages` or any `GET` under
   `/tips`, even in a refusal. That covers the six routes listed in src/privacy.stet, and says nothing
-  of timing. It leaves out suggestions, whose counts do depend on them (see NOTES.md).
+  of timing. It leaves out suggestions, whose counts do depend on them.
 
 **Where the proofs stop.** They take the store's library at its word, and are about calls that
 return, so they don't rule out a panic, or a limit on time or memory. Those about replies end at the
