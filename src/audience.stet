@@ -112,6 +112,8 @@ pub fn Audience.reach(self, told: [Variety], variety: Variety) -> Reach {
   alone.add(variety)
   direct = @serve_all(edit waiting, alone)
   proof served_are_gained(@sizes.entry_list(), before, waiting, told, alone)
+
+  // Those who stopped waiting are the members who gain, and they're the ones reached.
   prove direct == @members.count(member => gains(member, told, alone))
   prove every member in @members {
     gains(member, told, alone) == is_reached_directly(member, told, variety)
@@ -120,6 +122,8 @@ pub fn Audience.reach(self, told: [Variety], variety: Variety) -> Reach {
   opened = @varieties_opened(told, variety)
   total = direct + @serve_all(edit waiting, opened)
   proof served_are_gained(@sizes.entry_list(), before, waiting, told, opened)
+
+  // The same goes for both steps together, since `opened` includes `variety`.
   prove total == @members.count(member => gains(member, told, opened))
   prove every member in @members {
     gains(member, told, opened) == is_reached(@members, member, told, variety)
@@ -193,7 +197,6 @@ fn Audience.left_out(self, told: [Variety]) -> List<Int> {
 
   var waiting = @sizes.values()
   for done, variety in told {
-    invariant waiting.size == @sizes.size
     invariant every at, count in waiting {
       count == if is_left_out(@sizes.key_at(at), told[..done]) { @sizes.value_at(at) } else { 0 }
     }
@@ -217,7 +220,6 @@ fn Audience.serve(self, edit waiting: List<Int>, variety: Variety) -> Int {
   var served = 0
   listing = groups_listing(@positions, variety)
   for done, position in listing {
-    invariant waiting.size == before.size and served == before.sum() - waiting.sum()
     invariant every at, count in waiting {
       count == if listing[..done].has(at) { 0 } else { before[at] }
     }
