@@ -983,12 +983,13 @@ test "whatever fails, a retraction is saved whole or not at all, and can be sent
 }
 
 test "a retelling that races two retractions is outdated or refused" with scenarios {
+  head_start = each(0s, 1s)
   with_server(() => {
     Village { ana, beto, dani, path, .. } = village()
-    statuses = simulate(only: [], () => tasks.map_index(3, i => match i {
-      0 => retell(dani, path, 1, "quy").status()
-      1 => retract(beto, path, 1).status()
-      else => retract(ana, path, 0).status()
+    statuses = simulate(only: [], () => tasks.map_index(3, i => {
+      if i == 0 { return retell(dani, path, 1, "quy").status() }
+      wait(head_start)
+      if i == 1 { retract(beto, path, 1).status() } else { retract(ana, path, 0).status() }
     }))
 
     if statuses[0] == 201 {
