@@ -113,8 +113,9 @@ fn play(
 ) {
   note = database.read(request, state => note_at(state, id, number, playback))
 
-  // A recording's audio is never replaced (State.rules), so this may send any range. The headers
-  // are those of `attachments.show`.
+  // A recording's audio is never replaced (State.rules), so this may send any range. It's the call
+  // that `stet doc attachments.send` gives for that, with the headers of `attachments.show`.
+  // `backend_uploads.send_unchecked` seeks too, but as a download that no cache may keep.
   headers = http.user_file(note.media_type, []).header("cache-control", "no-cache")
   blobs.send_with_headers(request, database.upload_folder(), note.file.blob, headers, edit out)
 }
