@@ -16,6 +16,13 @@ None.
 8. Once I retract my recording, nobody is served it or anything retold from it, or is asked to retell
    one of them. Nobody else can retract it, and nothing outside its branch changes.
 9. A player is never sent part of one recording as if it were part of another.
+10. At most one volunteer holds a tip in a variety. While I hold it, nobody is asked for it, and
+    nobody else can give it up for me.
+11. I only ever hold work that I could do now: between languages that I listed, from a recording
+    that's current. A reservation that has ended never comes back.
+12. Nobody else is told who holds a reservation, since that would show my languages.
+13. A reservation never refuses anyone's upload, correction, retraction or withdrawal, and never
+    changes what a listener is served.
 
 ## Other rules
 - Anyone may join, and every member may hear every tip. There's no moderator: only a recording's
@@ -29,13 +36,22 @@ None.
 - Among equally close recordings, the variety that the listener listed first wins, and then the
   earlier recording.
 - A new listener is a member who can't be served the tip now. That includes volunteers, and those
-  who only have an outdated version.
-- A two-step route counts only if the other volunteer can't yet understand the tip.
+  who only have an outdated version. It leaves out those who list a variety that's reserved for the
+  tip, as if that were already recorded.
+- A two-step route counts only if the other volunteer is a new listener too.
 - Reach is exact, even though counts can hint at someone's languages.
 - A suggestion's source is the volunteer's own closest recording. Equal reaches go by more direct
   listeners, fewer retellings, the older tip, and then the order of the volunteer's list.
-- Each suggestion's reach is counted as if it were the only one recorded. Nothing is reserved, so
-  two volunteers may be asked for the same retelling.
+- Each suggestion's reach is counted as if it were the only one recorded. Until a retelling is
+  reserved, several volunteers may be asked for it.
+- A reservation is never a source. It keeps its own source, even if a closer one appears.
+- A reservation ends when its time is up, which runs while the server is stopped; when its holder
+  gives it up or leaves; when anyone adds a recording in its variety to the tip; when its source is
+  outdated or withdrawn; when the tip has no room for its holder's retelling; or when its holder
+  stops volunteering, or no longer lists both varieties. Nothing else ends it, even if nobody needs
+  the retelling any more.
+- A volunteer holds at most ten reservations. Asking again doesn't extend one, but they may give it
+  up and reserve it anew, as often as they like.
 - A volunteer may correct their own retelling. The correction keeps its source, and only that branch
   is outdated.
 - An outdated recording can't be retold or corrected (409), even if the upload began before it was
@@ -61,3 +77,5 @@ None.
   isn't suggested to that member. Reach doesn't ask whether a route's second step would have room.
 - A request for several ranges, or with an `If-Range` that isn't the recording's ETag, gets the whole
   recording.
+- At a recording's own link, the reply to a `Range` with no `If-Range` has a download's headers. No
+  cache keeps it, and it can't run as a page.
