@@ -78,4 +78,5 @@ None.
 - A request for several ranges, or with an `If-Range` that isn't the recording's ETag, gets the whole
   recording.
 - At a recording's own link, the reply to a `Range` with no `If-Range` has a download's headers. No
-  cache keeps it, and it can't run as a page.
+  cache keeps it, and it can't run as a page. So has the reply to an `If-Range` that's sent twice or
+  isn't UTF-8.

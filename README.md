@@ -123,8 +123,8 @@ on whether a tip has room, but how much room it has is only tested.
   tip and then the volunteer's list.
 - That a saved copy (`If-None-Match`) or a resumed download (`Range` and `If-Range`) gets the whole
   correction or a refusal, and that caches are told to ask before each use.
-- That a range of a recording's link is those bytes of that recording, with the same protective
-  headers as the whole.
+- That a range of a recording's link is those bytes of that recording. With `If-Range` it has the
+  same headers as the whole. Without, no cache may keep it, and it can't run as a page.
 - That uploads' replies give away nothing of another member's languages, and that suggestions don't
   tell which member has which list. Those tests run the server twice with different lists, and
   compare what every route tells the others. Another checks that a list isn't logged, and is gone

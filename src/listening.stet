@@ -2,7 +2,7 @@
 import error
 import json { Json }
 import server/attachments
-import server/blobs
+import server/backend_uploads { SavedFile }
 import server/http { Request, SignedIn }
 import server/verbs { Verbs }
 import ./closest { can_follow, closest, is_closest }
@@ -113,11 +113,20 @@ fn play(
 ) {
   note = database.read(request, state => note_at(state, id, number, playback))
 
-  // A recording's audio is never replaced (State.rules), so this may send any range. It's the call
-  // that `stet doc attachments.send` gives for that, with the headers of `attachments.show`.
-  // `backend_uploads.send_unchecked` seeks too, but as a download that no cache may keep.
-  headers = http.user_file(note.media_type, []).header("cache-control", "no-cache")
-  blobs.send_with_headers(request, database.upload_folder(), note.file.blob, headers, edit out)
+  // A recording's audio is never replaced (State.rules), so this may send any range.
+  if needs_download(request) {
+    download = SavedFile { file: note.file, name: "recording", media_type: note.media_type }
+    backend_uploads.send_unchecked(request, database.upload_folder(), download, edit out)
+  } else {
+    attachments.show(request, database.upload_folder(), note.file, note.media_type, edit out)
+  }
+}
+
+// `attachments.show` ignores a Range that has no If-Range, and refuses an If-Range that it can't
+// read. A download gives the first its range, and the second the whole recording.
+fn needs_download(request: Request) -> Bool {
+  if_range = request.header("if-range") catch _ { return true }
+  if_range is none and not request.headers_to_forward(["range"]).is_empty()
 }
 
 // A link that was saved before a correction or a retraction mustn't go on playing the old advice.

@@ -847,6 +847,11 @@ test "a player can seek in a recording's own link, but not in the closest one's"
     expect end.status() == 206 and end.body == "89"
     expect seek(ana, link, "10-").status() == 416
 
+    saved = ana.get(link)
+    expect saved.status() == 200 and saved.body == "0123456789"
+    expect lasting_headers(saved) == lasting_headers(ana.get("{path}/closest/audio"))
+    expect revalidate(ana, link, saved).status() == 304
+
     whole = seek(ana, "{path}/closest/audio", "2-4")
     expect whole.status() == 200 and whole.body == "0123456789"
   })
@@ -859,9 +864,21 @@ fn lasting_headers(reply: Reply) -> List<Text> {
   lines.map(line => "{line}").sorted()
 }
 
+// No cache keeps the reply, it can't run as a page, and its other headers are those of `whole`.
+fn expect_safe_download(reply: Reply, whole: Reply) {
+  expect cache_rules(reply) == ["private, no-store"]
+  expect reply.header("content-security-policy") == "sandbox; default-src 'none'"
+  expect reply.header("content-disposition").starts_with("attachment;")
+  for name in [
+    "content-type", "etag", "accept-ranges", "x-content-type-options", "referrer-policy",
+  ] {
+    expect reply.header(name) == whole.header(name)
+  }
+}
+
 // The closest recording's reply is the library's own, so it shows which headers protect a listener.
 // A browser might run audio/xml, so the library sends that as plain text.
-test "every range of a link is that part of that recording, with the whole one's headers"
+test "every range of a link is that part of that recording, with headers that protect the listener"
     with scenarios {
   media_type = each("audio/ogg", "audio/xml")
   with_server(() => {
@@ -874,29 +891,41 @@ test "every range of a link is that part of that recording, with the whole one's
     expect correct(ana, path, 0, "quz", "vwxyz").status() == 201
 
     link = "{path}/recordings/0/audio?even_if_outdated=true"
+    resuming = ana.with_header("if-range", whole.header("etag"))
     for first in 0..7 {
       var ranges: List<(Text, Int)> = [("{first}-", 5)]
       for last in first..7 { ranges.push(("{first}-{last}", min(last + 1, 5))) }
       if first < 5 { ranges.push(("-{5 - first}", 5)) }
       for (range, upto) in ranges {
-        part = seek(ana, link, range)
+        (sought, resumed) = (seek(ana, link, range), seek(resuming, link, range))
         if first >= 5 {
-          expect part.status() == 416 and part.header("content-range") == "bytes */5"
+          for part in [sought, resumed] {
+            expect part.status() == 416 and part.header("content-range") == "bytes */5"
+          }
+
           continue
         }
 
-        expect part.status() == 206 and part.body == "abcde"[first..upto]
-        expect part.header("content-range") == "bytes {first}-{upto - 1}/5"
-        expect lasting_headers(part) == lasting_headers(whole)
+        for part in [sought, resumed] {
+          expect part.status() == 206 and part.body == "abcde"[first..upto]
+          expect part.header("content-range") == "bytes {first}-{upto - 1}/5"
+        }
+
+        expect_safe_download(sought, whole)
+        expect lasting_headers(resumed) == lasting_headers(whole)
       }
     }
 
     // Several ranges, or a range of some other recording, get all of this one.
     of_other = ana.with_header("if-range", ana.get("{path}/closest/audio").header("etag"))
-    for reply in [ana.get(link), seek(ana, link, "0-1,3-4"), seek(of_other, link, "2-4")] {
+    for reply in [ana.get(link), seek(resuming, link, "0-1,3-4"), seek(of_other, link, "2-4")] {
       expect reply.status() == 200 and reply.body == "abcde"
       expect lasting_headers(reply) == lasting_headers(whole)
     }
+
+    several = seek(ana, link, "0-1,3-4")
+    expect several.status() == 200 and several.body == "abcde"
+    expect_safe_download(several, whole)
   })
 }
 

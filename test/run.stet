@@ -68,6 +68,16 @@ fn main() {
     panic("a range is wrong")
   }
 
+  // A scene's client sends each header only once, so this can't be tried there.
+  doubled = web.Request {
+    ..seeking,
+    headers: seeking.headers + [("if-range", "a"), ("if-range", "b")],
+  }
+
+  if listener.request("/tips/{tip}/recordings/1001/audio", doubled).body != audio {
+    panic("two If-Range headers don't get the whole recording")
+  }
+
   // On Windows, :term is a kill.
   stopped = exec.stop(server, :term, 10s)
   if stopped is not :exited(0) and Process.system() is not :windows {
