@@ -1,0 +1,25 @@
+// A volunteer's promise to retell a tip in one variety, and what ends it.
+import ./profile { Profile, Variety }
+import ./tip { Tip }
+
+pub data Reservation {
+  holder: Text,
+  source: Size,
+  next_number: Size,  // The number that the tip's next recording was to get, when this was made.
+  until: Moment,
+}
+
+// Whether the reservation has yet to end. `listed` is its holder's profile.
+//
+// This is worked out each time, so that a change to a tip never has to look at its reservations.
+// What ends one here can't be undone in a tip, which only grows, and never restores a recording.
+pub fn Reservation.is_held(self, variety: Variety, tip: Tip, listed: Profile, now: Moment) -> Bool {
+  now < @until
+    and tip.refusal_to_retell(@source, @holder) is none
+    and listed.is_volunteer
+    and listed.understands.has(variety)
+    and listed.understands.has(tip.recordings[@source].variety)
+    and every number in @next_number..tip.recordings.size {
+      tip.recordings[number].variety != variety
+    }
+}
