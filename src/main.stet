@@ -13,6 +13,7 @@ import ./accounts
 import ./listening
 import ./privacy
 import ./recording
+import ./reserving
 import ./state { database }
 import ./volunteering
 
@@ -20,6 +21,7 @@ fn add_routes(edit router: http.Router<Text>) {
   accounts.add_routes(edit router)
   listening.add_routes(edit router)
   recording.add_routes(edit router)
+  reserving.add_routes(edit router)
   volunteering.add_routes(edit router)
   router.health("/healthz", () => true)
 }

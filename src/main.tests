@@ -2,6 +2,7 @@
 import json
 import random
 import tasks
+import time
 import server/access_test { Customer }
 import server/request_search
 import server/scenarios {
@@ -352,7 +353,7 @@ test "no cache may reuse a reply without asking, since a correction may have com
       }
     }
 
-    for listing in ["/tips", path, "{path}/closest", "/suggestions"] {
+    for listing in ["/tips", path, "{path}/closest", "/suggestions", "/me/reservations"] {
       expect cache_rules(ana.get(listing)) == ["no-store"]
     }
   })
@@ -1055,6 +1056,132 @@ test "an old session needs the password to delete the account" with scenarios {
   })
 }
 
+data District {
+  ana: TestClient,
+  celia: TestClient,
+  beto: TestClient,
+  flor: TestClient,
+  dani: TestClient,
+  gil: TestClient,
+  path: Text,
+}
+
+// Ana's tip has only recording 0. Beto and Flor are asked for it in Spanish, and Gil in Aymara.
+fn district() -> District {
+  (ana, celia, _) = (member("ana", ["quz"]), member("celia", ["es"]), member("eva", ["ayr"]))
+  District {
+    ana,
+    celia,
+    beto: member("beto", ["quz", "es"], volunteer: true),
+    flor: member("flor", ["quz", "es"], volunteer: true),
+    dani: member("dani", ["es", "ayr"], volunteer: true),
+    gil: member("gil", ["quz", "ayr"], volunteer: true),
+    path: share(ana, "quz", "0123456789"),
+  }
+}
+
+fn reserve(
+  client: TestClient,
+  path: Str,
+  source: Int,
+  variety: Str,
+  seconds: Int? = none,
+) -> Reply {
+  lasting = if seconds is some(given) { "&seconds={given}" } else { "" }
+  client.call_with_bytes(
+    "POST",
+    "{path}/recordings/{source}/reservation?variety={variety}{lasting}",
+    "",
+  )
+}
+
+// For each of a member's reservations, its tip's path and "source to variety".
+fn held_by(client: TestClient) -> List<(Text, Text)> {
+  reply = client.get("/me/reservations")
+  List.filled_by(reply.int_at("reservations.size"), i => {
+    at = "reservations.{i}"
+    task = "{reply.int_at("{at}.source.number")} to {reply.text_at("{at}.record_in")}"
+    ("/tips/{reply.text_at("{at}.source.tip")}", task)
+  })
+}
+
+// How long a reservation has left, to the second, by the clock of the server that sent it.
+fn seconds_left(reply: Reply) -> Int {
+  until = time.parse(reply.text_at("until")) else panic("it isn't a time")
+  sent = time.parse_http(reply.header("date"), until) else panic("it isn't a date")
+  until.seconds() - sent.seconds()
+}
+
+test "a volunteer reserves a suggestion, which is theirs alone and survives a crash"
+    with scenarios {
+  with_server(() => {
+    District { ana, celia, beto, flor, path, .. } = district()
+    reserved = reserve(beto, path, 0, "es")
+    expect reserved.status() == 201 and reserved.text_at("record_in") == "es"
+    expect reserved.json_at("source") == ana.get(path).json_at("recordings.0")
+    expect seconds_left(reserved) == 172_800
+
+    for _ in 0..2 {
+      expect beto.get("/me/reservations").body == "\{\"reservations\":[{reserved.body}]}"
+      expect refusal_in(celia.get("{path}/closest")) == "404 not_retold"
+      expect refusal_in(reserve(flor, path, 0, "es")) == "409 reserved"
+      expect held_by(flor) == [] and held_by(celia) == []
+      repeated = reserve(beto, path, 0, "es", seconds: 60)
+      expect repeated.status() == 200 and repeated.body == reserved.body
+      kill()
+      start([])
+    }
+  })
+}
+
+test "only a volunteer's own suggestion can be reserved, for a second to a week" with scenarios {
+  with_server(() => {
+    District { celia, beto, dani, gil, path, .. } = district()
+    expect reserve(anonymous(), path, 0, "es").status() == 401
+    for source in [0, 9] {
+      expect refusal_in(reserve(celia, path, source, "es")) == "403 not_volunteer"
+    }
+
+    expect refusal_in(reserve(celia, "/tips/nothing", 0, "es")) == "403 not_volunteer"
+    expect refusal_in(reserve(dani, path, 0, "es")) == "409 not_suggested"
+    for variety in ["ayr", "quz"] {
+      expect refusal_in(reserve(beto, path, 0, variety)) == "409 not_suggested"
+    }
+
+    for (tip, source) in [(path, 9), (path, -1), ("/tips/nothing", 0)] {
+      expect refusal_in(reserve(beto, tip, source, "es")) == "404 not_found"
+    }
+
+    for client in [beto, celia] {
+      for seconds in [0, 604_801] {
+        expect reserve(client, path, 0, "es", seconds).status() == 400
+      }
+
+      for variety in ["", "ES", "es&seconds=soon"] {
+        expect reserve(client, path, 0, variety).status() == 400
+      }
+    }
+
+    expect seconds_left(reserve(beto, path, 0, "es", seconds: 604_800)) == 604_800
+    expect seconds_left(reserve(gil, path, 0, "ayr", seconds: 1)) == 1
+
+    // These come before `not_suggested`, and a bad source comes before them.
+    expect refusal_in(reserve(dani, path, 0, "es")) == "409 reserved"
+    expect reserve(beto, path, 9, "es").status() == 404
+  })
+}
+
+test "of two volunteers who reserve the same work at once, one gets it" with scenarios {
+  with_server(() => {
+    District { beto, flor, path, .. } = district()
+    rivals = [beto, flor]
+    replies = simulate(only: [], () => tasks.map_index(2, i => reserve(rivals[i], path, 0, "es")))
+    winner = if replies[0].status() == 201 { 0 } else { 1 }
+    expect replies[winner].status() == 201 and held_by(rivals[winner]) == [(path, "0 to es")]
+    expect refusal_in(replies[1 - winner]) == "409 reserved" and held_by(rivals[1 - winner]) == []
+  })
+}
+
 // The next two tests find each route by themselves, starting from the requests that this sends.
 fn set_up_customer(name: Str) -> Customer {
   (owner, spare) = (member(name, ["quz", "ayr"], volunteer: true), log_in(name))
@@ -1064,6 +1191,7 @@ fn set_up_customer(name: Str) -> Customer {
   expect retract(owner, path, 2).status() == 200
   expect owner.delete("{path}/recordings/1").status() == 204
   _ = member("{name}_neighbor", ["ayr"])  // so that there's something to suggest
+  expect reserve(owner, share(owner, "quz", "{name} again"), 0, "ayr").status() == 201
   Customer { people: [owner], leavers: [(spare, spare.new_request("POST", "/logout", ""))] }
 }
 

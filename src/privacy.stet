@@ -5,6 +5,7 @@ import error
 import ./accounts { Languages }
 import ./listening { Playback, TipPage, Wanted }
 import ./profile { Profile }
+import ./reserving { Reservations }
 import ./state { State }
 import ./tip { VoiceNote }
 import ./views { RecordingView, TipView }
@@ -12,6 +13,7 @@ import ./views { RecordingView, TipView }
 // The other GET routes that read the stored data, with their inputs. Add a case for each new one.
 pub type Get =
   | languages
+  | reservations(now: Moment)
   | tips(Wanted)
   | tip(id: Text)
   | closest(id: Text)
@@ -20,6 +22,7 @@ pub type Get =
 
 type Outcome =
   | languages(Languages)
+  | reservations(Reservations)
   | tips(TipPage)
   | tip(TipView)
   | recording(RecordingView)
@@ -33,6 +36,7 @@ fn outcome_of(state: State, viewer: Str, get: Get) -> Outcome {
 fn reply_to(state: State, viewer: Str, get: Get) -> Outcome {
   match get {
     :languages => :languages(accounts.languages_of(state, viewer))
+    :reservations(now) => :reservations(reserving.reservations_of(state, viewer, now))
     :tips(wanted) => :tips(listening.tips_for(state, viewer, wanted))
     :tip(id) => :tip(listening.tip_view(state, id))
     :closest(id) => :recording(listening.closest_view(state, viewer, id))

@@ -3,6 +3,7 @@ import error
 import server/saved_state { Tx }
 import server/store
 import ./profile { Profile, Variety }
+import ./reservation { Reservation }
 import ./tip { Recording, Tip }
 
 // `voices` finds the tips that hold a member's audio.
@@ -16,9 +17,22 @@ pub TipIndexes is store.Indexes<Text, Tip> {
   }
 }
 
+// A tip's id, and the variety to retell it in.
+pub type Work = (Text, Variety)
+
+pub data ReservationIndexes { holder: store.Index<Text> }
+
+pub ReservationIndexes is store.Indexes<Work, Reservation> {
+  fn add_keys(edit self, _work: Work, saved: Reservation) { @holder.add(saved.holder) }
+}
+
 pub type State {
   pub profiles: store.Table<Text, Profile> = store.Table(),                      // by member
   pub tips: store.Table<Text, Tip, store.InMemory, TipIndexes> = store.Table(),  // by id
+
+  // A row here may have ended, so read it with `held`.
+  pub reservations: store.Table<Work, Reservation, store.InMemory, ReservationIndexes> =
+    store.Table(),
 }
 
 pub State is store.Tables
@@ -32,6 +46,31 @@ pub fn State.tip(self, id: Str) -> Tip { error.found(@tips.get(id)) }
 
 pub fn State.recording(self, id: Str, number: Int) -> Recording {
   error.found(@tip(id).recordings.get(number))
+}
+
+// The reservation of this work, unless there's none or it has ended.
+pub fn State.held(self, work: Work, now: Moment) -> Reservation? {
+  saved = try @reservations.get(work)
+  listed = @profile_of(saved.holder)
+  is_held = try @tips.read(work.0, tip => saved.is_held(work.1, tip, listed, now))
+  if is_held { saved } else { none }
+}
+
+// What a member holds, by the older tip and then the variety.
+pub fn State.held_by(self, member: Str, now: Moment) -> List<(Work, Reservation)> {
+  @reservations
+    .all_with_key(it => it.holder, member)
+    .to_list()
+    .filter(((work, _)) => @held(work, now) is not none)
+}
+
+// The varieties in which someone holds a tip.
+pub fn State.reserved_in(self, id: Str, now: Moment) -> List<Variety> {
+  @reservations.all()
+    .under(id)
+    .keys()
+    .filter(work => @held(work, now) is not none)
+    .map(work => work.1)
 }
 
 // Claims read the tables through these, so that they share no slip with the code above.
@@ -54,8 +93,12 @@ const tips_per_removal = 20
 // Deletes some of a removed member's data, and returns whether there's more. The library calls it
 // as that member.
 pub fn State.remove_member(edit self, edit tx: Tx, _member: Str) -> Bool {
-  State { profiles: _, tips: _ } = self  // A new table won't compile until it's listed here.
+  // A new table won't compile until it's listed here.
+  State { profiles: _, tips: _, reservations: _ } = self
   @profiles.remove(tx.user_id)
+  for work in @reservations.all_with_key(it => it.holder, tx.user_id).keys() {
+    @reservations.remove(work)
+  }
 
   batch = @tips.all_with_key(it => it.voices, tx.user_id).limit(tips_per_removal).to_list()
   for (id, saved) in batch {
@@ -72,7 +115,8 @@ pub State is saved_state.Stored {
   keeps_files = true
 
   fn rules(before: State, after: State, edit tx: Tx) {
-    State { profiles, tips } = after  // A new table won't compile until it's listed here.
+    // A new table won't compile until it's listed here.
+    State { profiles, tips, reservations } = after
 
     own_profile = profiles.all_changes(before.profiles, (member, _, _) => member == tx.user_id)
     kept_own_profile = tx.keeps_rule("a member changes only their own profile", own_profile)
@@ -94,6 +138,17 @@ pub State is saved_state.Stored {
       own_corrections,
     )
     proved require kept_own_corrections
+
+    own_reservations = reservations.all_changes(
+      before.reservations,
+      (work, _, now) => (now is none or now?.holder == tx.user_id)
+        and (before.held(work, tx.now) is not some(taken) or taken.holder == tx.user_id),
+    )
+    kept_own_reservations = tx.keeps_rule(
+      "a member reserves only for themselves, and leaves what others hold",
+      own_reservations,
+    )
+    proved require kept_own_reservations
   }
 }
 

@@ -1,6 +1,6 @@
 // These tests break each rule in `State.rules` on purpose. The routes never do, so nothing else
 // would notice if a rule were weakened or removed.
-import ./samples { spoken }
+import ./samples { spoken, volunteer }
 import ./tip { Upload }
 
 // Returns whether the rules let `member` make this edit to `before`.
@@ -86,4 +86,45 @@ test "a member outdates only what descends from their own recording" {
   _ = current.retell(0, spoken("beto", "es"))
   _ = corrected.correct(1, spoken("beto", "es"))
   expect may_replace("beto", current, corrected) and not may_replace("celia", current, corrected)
+}
+
+const spanish: Work = ("tip", "es")
+
+fn reserved_by(holder: Str) -> Reservation {
+  Reservation { holder, source: 0, next_number: 1, until: Moment.epoch() + 1h }
+}
+
+// Beto holds the Spanish of Ana's tip.
+fn with_reservation() -> State {
+  var state = State {}
+  state.tips.put("tip", Tip(spoken("ana", "quz")))
+  for member in ["beto", "flor"] { state.profiles.put(member, volunteer(["quz", "es"])) }
+  state.reservations.put(spanish, reserved_by("beto"))
+  state
+}
+
+test "a member reserves only for themselves, and leaves what others hold" {
+  var before = with_reservation()
+  expect is_allowed(before, "beto", state => state.reservations.remove(spanish))
+  expect not is_allowed(before, each("flor", ""), state => state.reservations.remove(spanish))
+  expect not is_allowed(
+    before,
+    "flor",
+    state => state.reservations.put(spanish, reserved_by("flor")),
+  )
+  expect not is_allowed(
+    before,
+    "beto",
+    state => state.reservations.put(spanish, reserved_by("flor")),
+  )
+
+  before.profiles.remove("beto")
+  expect is_allowed(before, "flor", state => state.reservations.put(spanish, reserved_by("flor")))
+}
+
+test "a removed member's reservations are deleted, and nobody else's are" {
+  var state = with_reservation(), tx = saved_state.fake_tx("beto", Moment.epoch())
+  state.reservations.put(("tip", "ayr"), reserved_by("gil"))
+  expect not state.remove_member(edit tx, "beto")
+  expect state.reservations.all().keys() == [("tip", "ayr")]
 }

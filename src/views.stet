@@ -85,3 +85,7 @@ pub fn refusal(reason: Refusal) -> error.Error {
     :full => error.conflict("this tip has no room for another of your recordings", code: "tip_full")
   }
 }
+
+pub fn not_volunteer() -> error.Error {
+  error.forbidden("first volunteer, by PUT /me/languages", code: "not_volunteer")
+}

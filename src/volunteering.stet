@@ -1,5 +1,4 @@
 // The route that tells a volunteer what to record next.
-import error
 import json { Json }
 import server/http { Request, SignedIn }
 import server/verbs { Verbs }
@@ -77,9 +76,7 @@ fn best_for(state: State, member: Str, limit: PageSize) -> List<Suggestion> {
   }
 
   Profile { understands, is_volunteer } = state.profile_of(member)
-  if not is_volunteer {
-    fail error.forbidden("first volunteer, by PUT /me/languages", code: "not_volunteer")
-  }
+  if not is_volunteer { fail views.not_volunteer() }
 
   var planner = Planner(state.profiles.all().values()), found = Shortlist(limit)
   for row in state.tips.all() {
