@@ -1112,16 +1112,31 @@ fn seconds_left(reply: Reply) -> Int {
   until.seconds() - sent.seconds()
 }
 
+// What Beto, Flor, Dani and Gil are asked, each in one line.
+fn District.asked(self) -> List<Text> {
+  [@beto, @flor, @dani, @gil].map(client => asked_of(client).join(", "))
+}
+
+const asked_at_first: List<Text> = [
+  "0 to es: 3 = 2 + 1",
+  "0 to es: 3 = 2 + 1",
+  "",
+  "0 to ayr: 3 = 2 + 1",
+]
+
 test "a volunteer reserves a suggestion, which is theirs alone and survives a crash"
     with scenarios {
   with_server(() => {
-    District { ana, celia, beto, flor, path, .. } = district()
+    people = district()
+    District { ana, celia, beto, flor, path, .. } = people
+    expect people.asked() == asked_at_first
     reserved = reserve(beto, path, 0, "es")
     expect reserved.status() == 201 and reserved.text_at("record_in") == "es"
     expect reserved.json_at("source") == ana.get(path).json_at("recordings.0")
     expect seconds_left(reserved) == 172_800
 
     for _ in 0..2 {
+      expect people.asked() == ["", "", "", "0 to ayr: 1 = 1 + 0"]
       expect beto.get("/me/reservations").body == "\{\"reservations\":[{reserved.body}]}"
       expect refusal_in(celia.get("{path}/closest")) == "404 not_retold"
       expect refusal_in(reserve(flor, path, 0, "es")) == "409 reserved"
@@ -1179,6 +1194,79 @@ test "of two volunteers who reserve the same work at once, one gets it" with sce
     winner = if replies[0].status() == 201 { 0 } else { 1 }
     expect replies[winner].status() == 201 and held_by(rivals[winner]) == [(path, "0 to es")]
     expect refusal_in(replies[1 - winner]) == "409 reserved" and held_by(rivals[1 - winner]) == []
+  })
+}
+
+test "anyone may record what's reserved, which ends the reservation for good" with scenarios {
+  with_server(() => {
+    people = district()
+    District { beto, flor, dani, path, .. } = people
+    expect reserve(beto, path, 0, "es").status() == 201
+    retold = retell(flor, path, 0, "es")
+    expect retold.status() == 201 and retold.int_at("number") == 1
+    expect held_by(beto) == [] and asked_of(dani) == ["1 to ayr: 1 = 1 + 0"]
+
+    expect flor.delete("{path}/recordings/1").status() == 204
+    expect held_by(beto) == [] and people.asked() == asked_at_first
+    expect reserve(beto, path, 0, "es").status() == 201 and held_by(beto) == [(path, "0 to es")]
+  })
+}
+
+test "a correction or a retraction of its source ends a reservation" with scenarios {
+  with_server(() => {
+    District { ana, beto, flor, path, .. } = district()
+    expect reserve(beto, path, 0, "es").status() == 201
+    expect correct(ana, path, 0, "quz").int_at("number") == 1
+    expect held_by(beto) == [] and refusal_in(reserve(beto, path, 0, "es")) == "409 outdated"
+    for client in [beto, flor] { expect asked_of(client) == ["1 to es: 3 = 2 + 1"] }
+
+    expect reserve(flor, path, 1, "es").status() == 201
+    expect retract(ana, path, 1).status() == 200 and held_by(flor) == []
+  })
+}
+
+test "a reservation keeps its source when a closer one appears, and ends if that's withdrawn"
+    with scenarios {
+  with_server(() => {
+    District { beto, flor, dani, path, .. } = district()
+    _ = retell(beto, path, 0, "quy")
+    _ = retell(beto, path, 1, "es")
+    reserved = reserve(dani, path, 2, "ayr")
+    expect reserved.status() == 201 and retell(flor, path, 0, "es").int_at("number") == 3
+    repeated = reserve(dani, path, 3, "ayr")
+    expect repeated.status() == 200 and repeated.body == reserved.body
+
+    expect beto.delete("{path}/recordings/2").status() == 204
+    expect held_by(dani) == [] and refusal_in(reserve(dani, path, 2, "ayr")) == "409 withdrawn"
+    expect asked_of(dani) == ["3 to ayr: 1 = 1 + 0"]
+  })
+}
+
+test "a volunteer holds at most ten, and one that has ended doesn't count" with scenarios {
+  with_server(() => {
+    District { ana, beto, flor, path, .. } = district()
+    paths = [path] + List.filled_by(10, _ => share(ana, "quz", "more"))
+    for older in paths[..10] { expect reserve(beto, older, 0, "es").status() == 201 }
+    expect refusal_in(reserve(beto, paths[10], 0, "es")) == "409 too_many_reservations"
+    expect refusal_in(reserve(beto, paths[10], 0, "ayr")) == "409 not_suggested"
+    expect suggested_to(flor, 20) == [(paths[10], "0 to es: 3 = 2 + 1")]
+    expect reserve(beto, path, 0, "es").status() == 200
+
+    expect retell(beto, path, 0, "es").status() == 201
+    expect held_by(beto) == paths[1..10].map(older => (older, Text("0 to es")))
+    expect reserve(beto, paths[10], 0, "es").status() == 201
+  })
+}
+
+test "reservations made at the same time can't add up to more than ten" with scenarios {
+  with_server(() => {
+    (ana, _) = (sign_up("ana"), member("celia", ["es"]))
+    beto = member("beto", ["quz", "es"], volunteer: true)
+    paths = List.filled_by(12, _ => share(ana, "quz", "words"))
+    for path in paths[3..] { expect reserve(beto, path, 0, "es").status() == 201 }
+    statuses =
+      simulate(only: [], () => tasks.map_index(3, i => reserve(beto, paths[i], 0, "es").status()))
+    expect statuses.sorted() == [201, 409, 409] and held_by(beto).size == 10
   })
 }
 

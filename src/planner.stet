@@ -27,33 +27,44 @@ spec fn is_exact(reach: Reach, members: [Profile], told: [Variety], variety: Var
     and reach.direct == members.count(member => is_reached_directly(member, told, variety))
 }
 
-// The varieties in which a tip can be heard now.
-spec fn heard_in(tip: Tip) -> [Variety] {
-  tip.recordings
-    .filter(each => not each.is_outdated and each.note is not none)
-    .map(each => each.variety)
+// The varieties in which a tip can be heard now, or is reserved.
+spec fn covered(tip: Tip, reserved: [Variety]) -> [Variety] {
+  heard = tip.recordings.filter(each => not each.is_outdated and each.note is not none)
+  heard.map(each => each.variety) + reserved
 }
 
 // Whether a volunteer who listed `listed` could retell the tip in `variety`, for a new listener.
-pub spec fn is_needed(members: [Profile], tip: Tip, listed: [Variety], variety: Variety) -> Bool {
+pub spec fn is_needed(
+  members: [Profile],
+  tip: Tip,
+  reserved: [Variety],
+  listed: [Variety],
+  variety: Variety,
+) -> Bool {
   listed.has(variety)
     and tip.recordings.any(recording => can_follow(listed, recording))
-    and members.count(member => is_reached_directly(member, heard_in(tip), variety)) > 0
+    and members.count(member => is_reached_directly(member, covered(tip, reserved), variety)) > 0
 }
 
 // How many new listeners the tip would reach in `variety`. This counts members and not routes.
-pub spec fn reach_of(members: [Profile], tip: Tip, variety: Variety) -> Int {
-  members.count(member => is_reached(members, member, heard_in(tip), variety))
+pub spec fn reach_of(members: [Profile], tip: Tip, reserved: [Variety], variety: Variety) -> Int {
+  members.count(member => is_reached(members, member, covered(tip, reserved), variety))
 }
 
-// A suggestion asks for a needed retelling that doesn't exist yet, from the volunteer's closest
-// recording, and its counts are exact.
-pub spec fn is_right(each: Suggestion, members: [Profile], tip: Tip, listed: [Variety]) -> Bool {
-  is_needed(members, tip, listed, each.variety)
-    and not heard_in(tip).has(each.variety)
+// A suggestion asks for a needed retelling that's neither made nor reserved, from the volunteer's
+// closest recording, and its counts are exact.
+pub spec fn is_right(
+  each: Suggestion,
+  members: [Profile],
+  tip: Tip,
+  reserved: [Variety],
+  listed: [Variety],
+) -> Bool {
+  is_needed(members, tip, reserved, listed, each.variety)
+    and not covered(tip, reserved).has(each.variety)
     and is_closest(tip, listed, each.source)
     and each.retellings == tip.recordings[each.source].retellings + 1
-    and is_exact(each.reach, members, heard_in(tip), each.variety)
+    and is_exact(each.reach, members, covered(tip, reserved), each.variety)
 }
 
 pub fn Planner.new(members: [Profile]) -> Planner {
@@ -62,36 +73,48 @@ pub fn Planner.new(members: [Profile]) -> Planner {
   Planner { audience: Audience(members), counted: Map(), remembered: 0 }
 }
 
-// Returns the retellings of a tip that a volunteer could make, and that someone needs.
-pub fn Planner.suggest(edit self, id: Str, tip: Tip, listed: [Variety]) -> List<Suggestion> {
+// Returns the retellings of a tip that a volunteer could make, and that someone needs. Those who
+// list a `reserved` variety need none.
+pub fn Planner.suggest(
+  edit self,
+  id: Str,
+  tip: Tip,
+  reserved: [Variety],
+  listed: [Variety],
+) -> List<Suggestion> {
   spec members = old @audience.members
   claim @audience.members == members
 
-  claim every each in result { each.tip == id and is_right(each, members, tip, listed) }
+  claim every each in result {
+    each.tip == id and is_right(each, members, tip, reserved, listed)
+  }
+
   claim result.all_distinct(each => each.variety)
   claim every variety in listed {
-    if is_needed(members, tip, listed, variety) {
+    if is_needed(members, tip, reserved, listed, variety) {
       any each in result { each.variety == variety }
     }
   }
 
   source = closest(tip, listed) else return []
   retellings = tip.recordings[source].retellings + 1
-  told = told_in(tip, @audience.varieties)
+  told = told_in(tip, reserved, @audience.varieties)
   prove every variety: Variety {
-    told.has(variety) == (is_listed(members, variety) and heard_in(tip).has(variety))
+    told.has(variety) == (is_listed(members, variety) and covered(tip, reserved).has(variety))
   }
 
   var found = List<Suggestion>()
   for at, variety in listed {
-    invariant every each in found { each.tip == id and is_right(each, members, tip, listed) }
+    invariant every each in found {
+      each.tip == id and is_right(each, members, tip, reserved, listed)
+    }
 
     invariant every done in listed[..at] {
       found.any(each => each.variety == done)
-        or members.count(member => is_reached_directly(member, heard_in(tip), done)) == 0
+        or members.count(member => is_reached_directly(member, covered(tip, reserved), done)) == 0
     }
 
-    proof only_varieties_matter(members, told, heard_in(tip), variety)
+    proof only_varieties_matter(members, told, covered(tip, reserved), variety)
     if told.has(variety) { continue }
     if found.any(each => each.variety == variety) { continue }  // They listed it twice.
     reach = @reach(told, variety)
@@ -142,12 +165,14 @@ fn Planner.reach(edit self, told: List<Variety>, variety: Variety) -> Reach {
   reach
 }
 
-// Those of `among` in which a tip can be heard now. They're sorted, so more tips share a count.
-fn told_in(tip: Tip, among: Set<Variety>) -> List<Variety> {
+// Those of `among` in which a tip can be heard now, or is reserved. They're sorted, so more tips
+// share a count.
+fn told_in(tip: Tip, reserved: [Variety], among: Set<Variety>) -> List<Variety> {
   claim every variety: Variety {
     result.has(variety)
       == (among.has(variety)
-        and any recording in tip.recordings { can_follow([variety], recording) })
+        and (reserved.has(variety)
+          or any recording in tip.recordings { can_follow([variety], recording) }))
   }
 
   var told = List<Variety>()
@@ -155,6 +180,10 @@ fn told_in(tip: Tip, among: Set<Variety>) -> List<Variety> {
     if recording.is_playable() and among.has(recording.variety) {
       told.push_unique(recording.variety)
     }
+  }
+
+  for variety in reserved {
+    if among.has(variety) { told.push(variety) }
   }
 
   told.sort()

@@ -29,18 +29,19 @@ data SuggestionView {
 data Suggestions is Json { suggestions: List<SuggestionView> }
 
 fn list_suggestions(caller: SignedIn<Text>, request: Request, wanted: Wanted) -> Suggestions {
-  database.read(request, state => suggestions_for(state, caller.id, wanted.limit))
+  now = Clock.now()
+  database.read(request, state => suggestions_for(state, caller.id, wanted.limit, now))
 }
 
-fn suggestions_for(state: State, member: Str, limit: PageSize) -> Suggestions {
+fn suggestions_for(state: State, member: Str, limit: PageSize, now: Moment) -> Suggestions {
   claim succeeds == (state.profiles.row(member)?.is_volunteer == true)
   claim if succeeds {
-    best = best_for(state, member, limit)
+    best = best_for(state, member, limit, now)
     result.suggestions.size == best.size
       and every at, each in best { shows_suggestion(result.suggestions[at], state, each) }
   }
 
-  Suggestions { suggestions: best_for(state, member, limit).map(each => view(state, each)) }
+  Suggestions { suggestions: best_for(state, member, limit, now).map(each => view(state, each)) }
 }
 
 spec fn shows_suggestion(shown: SuggestionView, state: State, suggestion: Suggestion) -> Bool {
@@ -53,10 +54,13 @@ spec fn shows_suggestion(shown: SuggestionView, state: State, suggestion: Sugges
 }
 
 // Returns the `limit` suggestions that reach the most new listeners.
-fn best_for(state: State, member: Str, limit: PageSize) -> List<Suggestion> {
+fn best_for(state: State, member: Str, limit: PageSize, now: Moment) -> List<Suggestion> {
   spec listed = state.listed_by(member)
   claim succeeds == (state.profiles.row(member)?.is_volunteer == true)
-  claim if succeeds { result.size <= limit and are_right(result, state, listed) }
+  claim if succeeds {
+    result.size <= limit and are_right(result, state, listed, now)
+  }
+
   claim if succeeds { is_ranked(result) }
   claim if succeeds { would_be_accepted(result, state, member) }
 
@@ -66,10 +70,10 @@ fn best_for(state: State, member: Str, limit: PageSize) -> List<Suggestion> {
     every id: Text, variety: Variety {
       if state.tips.row(id) is some(tip)
           and tip.has_room_for_retelling(member)
-          and is_needed(members_of(state), tip, listed, variety)
+          and is_needed(members_of(state), tip, state.reserved_in(id, now), listed, variety)
           and not asks_for(result, id, variety) {
         result.size == limit and every each in result {
-          each.reach.total >= reach_of(members_of(state), tip, variety)
+          each.reach.total >= reach_of(members_of(state), tip, state.reserved_in(id, now), variety)
         }
       }
     }
@@ -83,25 +87,30 @@ fn best_for(state: State, member: Str, limit: PageSize) -> List<Suggestion> {
     invariant planner.audience.members == members_of(state) and found.limit == limit
 
     // What's found is right and complete for the tips so far, and has nothing of the tips to come.
-    invariant are_right(found.best, state, listed) and would_be_accepted(found.best, state, member)
+    invariant are_right(found.best, state, listed, now)
+      and would_be_accepted(found.best, state, member)
     invariant every each in found.best { not _rest.rows_left().has(each.tip) }
     invariant every id: Text, variety: Variety {
       if state.tips.row(id) is some(tip)
           and tip.has_room_for_retelling(member)
-          and is_needed(members_of(state), tip, listed, variety) {
+          and is_needed(members_of(state), tip, state.reserved_in(id, now), listed, variety) {
         _rest.rows_left().has(id)
           or asks_for(found.best, id, variety)
-          or found.is_closed_to(reach_of(members_of(state), tip, variety))
+          or found.is_closed_to(
+            reach_of(members_of(state), tip, state.reserved_in(id, now), variety)
+          )
       }
     }
 
     if not row.value().has_room_for_retelling(member) { continue }
-    offered = planner.suggest(row.key(), row.value(), understands)
+    reserved = state.reserved_in(row.key(), now)
+    offered = planner.suggest(row.key(), row.value(), reserved, understands)
 
     // Whatever is dropped was ranked by its true reach.
     prove every each in found.best + offered {
       state.tips.row(each.tip) is some(tip)
-        and each.reach.total == reach_of(members_of(state), tip, each.variety)
+        and each.reach.total
+          == reach_of(members_of(state), tip, state.reserved_in(each.tip, now), each.variety)
     }
 
     found.offer_all(offered)
@@ -114,9 +123,10 @@ fn best_for(state: State, member: Str, limit: PageSize) -> List<Suggestion> {
 spec fn members_of(state: State) -> [Profile] { state.profiles.entries().map(entry => entry.1) }
 
 // Each is right for the tip that it names, and no retelling is asked for twice.
-spec fn are_right(suggestions: [Suggestion], state: State, listed: [Variety]) -> Bool {
+spec fn are_right(suggestions: [Suggestion], state: State, listed: [Variety], now: Moment) -> Bool {
   has_no_repeats(suggestions) and every each in suggestions {
-    state.tips.row(each.tip) is some(tip) and is_right(each, members_of(state), tip, listed)
+    state.tips.row(each.tip) is some(tip)
+      and is_right(each, members_of(state), tip, state.reserved_in(each.tip, now), listed)
   }
 }
 

@@ -18,7 +18,10 @@ fn village() -> State {
 
 // Beto's suggestions. The test fails if working them out takes more than `memory` bytes.
 fn asked_within(state: State, limit: PageSize, memory: Int) -> List<Suggestion> {
-  tasks.isolated(limits: tasks.Limits { memory }, () => best_for(state, "beto", limit))
+  tasks.isolated(
+    limits: tasks.Limits { memory },
+    () => best_for(state, "beto", limit, Moment.epoch()),
+  )
 }
 
 test "a volunteer of 20 varieties gets a suggestion from 150,000 tips, in a request's memory" {
@@ -79,7 +82,10 @@ fn mixed_store(members: Int, pool: Int, tips: Int, width: Int) -> State {
 // Beto's suggestions. The test fails if working them out takes more than `cpu`. A test measures
 // that in steps, so it's the same on any machine.
 fn asked_in_time(state: State, cpu: Duration) -> List<Suggestion> {
-  tasks.isolated(limits: tasks.Limits { cpu: :total(cpu) }, () => best_for(state, "beto", 200))
+  tasks.isolated(
+    limits: tasks.Limits { cpu: :total(cpu) },
+    () => best_for(state, "beto", 200, Moment.epoch()),
+  )
 }
 
 // Going through every group of members for each count gives these answers too, but takes over 8 s.
