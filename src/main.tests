@@ -1095,6 +1095,10 @@ fn reserve(
   )
 }
 
+fn give_up(client: TestClient, path: Str, variety: Str) -> Reply {
+  client.delete("/me/reservations/{path.trim_prefix("/tips/")}/{variety}")
+}
+
 // For each of a member's reservations, its tip's path and "source to variety".
 fn held_by(client: TestClient) -> List<(Text, Text)> {
   reply = client.get("/me/reservations")
@@ -1270,6 +1274,47 @@ test "reservations made at the same time can't add up to more than ten" with sce
   })
 }
 
+test "only its holder can give up a reservation, and otherwise it lapses" with scenarios {
+  with_server(() => {
+    people = district()
+    District { beto, flor, path, .. } = people
+    expect reserve(beto, path, 0, "es").status() == 201
+    expect give_up(flor, path, "es").status() == 204
+    for (tip, variety) in [(path, "ayr"), (path, "ES"), ("/tips/{"a".repeat(4_000)}", "es")] {
+      expect give_up(beto, tip, variety).status() == 204
+    }
+
+    expect held_by(beto) == [(path, "0 to es")]
+    expect give_up(beto, path, "es").status() == 204 and people.asked() == asked_at_first
+
+    expect reserve(flor, path, 0, "es", seconds: 2).status() == 201
+    wait(3s)
+    expect held_by(flor) == [] and people.asked() == asked_at_first
+    expect reserve(beto, path, 0, "es").status() == 201
+  })
+}
+
+// Each run has a different fault, as for a correction.
+test "whatever fails, a reservation that was granted is kept, and can be asked for again"
+    with scenarios {
+  set_time_limit(120s)
+  with_server(() => {
+    (ana, _) = (sign_up("ana"), member("celia", ["es"]))
+    beto = member("beto", ["quz", "es"], volunteer: true)
+    path = share(ana, "quz", "words")
+    reply = simulate(() => reserve(beto, path, 0, "es"))
+
+    is_held = held_by(beto) == [(path, "0 to es")]
+    expect is_held or reply.end is not :status(201)
+    expect reserve(beto, path, 0, "es").status() == if is_held { 200 } else { 201 }
+
+    expect give_up(beto, path, "es").status() == 204
+    power_loss()
+    start([])
+    expect held_by(beto) == []
+  })
+}
+
 // The next two tests find each route by themselves, starting from the requests that this sends.
 fn set_up_customer(name: Str) -> Customer {
   (owner, spare) = (member(name, ["quz", "ayr"], volunteer: true), log_in(name))
@@ -1279,7 +1324,10 @@ fn set_up_customer(name: Str) -> Customer {
   expect retract(owner, path, 2).status() == 200
   expect owner.delete("{path}/recordings/1").status() == 204
   _ = member("{name}_neighbor", ["ayr"])  // so that there's something to suggest
-  expect reserve(owner, share(owner, "quz", "{name} again"), 0, "ayr").status() == 201
+  newer = share(owner, "quz", "{name} again")
+  expect reserve(owner, newer, 0, "ayr").status() == 201
+  expect give_up(owner, newer, "ayr").status() == 204
+  expect reserve(owner, newer, 0, "ayr").status() == 201
   Customer { people: [owner], leavers: [(spare, spare.new_request("POST", "/logout", ""))] }
 }
 

@@ -15,6 +15,7 @@ const max_held = 10
 pub fn add_routes(edit router: http.Router<Text>) {
   router.write("POST /tips/:id/recordings/:number/reservation", reserve)
   router.read("GET /me/reservations", list_reservations)
+  router.write("DELETE /me/reservations/:id/:variety", give_up)
 }
 
 type Seconds = Int where 1 <= it <= 604_800
@@ -92,6 +93,17 @@ fn has_new_listener(state: State, tip: Tip, reserved: [Variety], variety: Variet
   }
 
   false
+}
+
+// The reply is the same whoever holds the work, and whether or not there's such a tip or variety.
+fn give_up(caller: SignedIn<Text>, request: Request, id: Str, variety: Str) -> Response {
+  database.write(request, caller, (state, tx) => {
+    for work in state.reserved_by(tx.user_id) {
+      if work.0 == id and work.1 == variety { state.reservations.remove(work) }
+    }
+
+    http.empty(204)
+  })
 }
 
 fn list_reservations(caller: SignedIn<Text>, request: Request) -> Reservations {

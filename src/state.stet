@@ -56,6 +56,11 @@ pub fn State.held(self, work: Work, now: Moment) -> Reservation? {
   if is_held { saved } else { none }
 }
 
+// The work that's saved in a member's name, whether or not they still hold it.
+pub fn State.reserved_by(self, member: Str) -> List<Work> {
+  @reservations.all_with_key(it => it.holder, member).keys()
+}
+
 // What a member holds, by the older tip and then the variety.
 pub fn State.held_by(self, member: Str, now: Moment) -> List<(Work, Reservation)> {
   @reservations
@@ -96,9 +101,7 @@ pub fn State.remove_member(edit self, edit tx: Tx, _member: Str) -> Bool {
   // A new table won't compile until it's listed here.
   State { profiles: _, tips: _, reservations: _ } = self
   @profiles.remove(tx.user_id)
-  for work in @reservations.all_with_key(it => it.holder, tx.user_id).keys() {
-    @reservations.remove(work)
-  }
+  for work in @reserved_by(tx.user_id) { @reservations.remove(work) }
 
   batch = @tips.all_with_key(it => it.voices, tx.user_id).limit(tips_per_removal).to_list()
   for (id, saved) in batch {
