@@ -58,7 +58,7 @@ pub fn languages_of(state: State, member: Str) -> Languages {
 fn set_languages(caller: SignedIn<Text>, request: Request, languages: Languages) -> Response {
   listed = Profile { understands: languages.understands, is_volunteer: languages.volunteer }
   database.write(request, caller, (state, tx) => {
-    state.profiles.put(tx.user_id, listed)
+    state.save_profile(tx.user_id, listed, tx.now)
     http.json_of(200, languages)
   })
 }

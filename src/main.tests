@@ -7,7 +7,7 @@ import server/access_test { Customer }
 import server/request_search
 import server/scenarios {
   Reply, TestClient, anonymous, as_user, becomes_true, checkpoint, count_files_containing, day,
-  kill, power_loss, start, wait,
+  kill, move_clock, power_loss, start, wait,
 }
 import server/two_worlds
 import ./model { Model, Person, Voice }
@@ -1312,6 +1312,45 @@ test "whatever fails, a reservation that was granted is kept, and can be asked f
     power_loss()
     start([])
     expect held_by(beto) == []
+  })
+}
+
+test "a reservation ends for good when its holder drops a variety, stops volunteering or leaves"
+    with scenarios {
+  (listed, volunteer) = each(("quz", true), ("es", true), ("quz es", false))
+  with_server(() => {
+    District { beto, flor, path, .. } = district()
+    expect reserve(beto, path, 0, "es").status() == 201
+    expect list_languages(beto, ["es", "ayr", "quz"], volunteer: true).status() == 200
+    expect held_by(beto) == [(path, "0 to es")]
+
+    expect list_languages(beto, listed.words().map(tag => Text(tag)), volunteer).status() == 200
+      and held_by(beto) == []
+    expect list_languages(beto, ["quz", "es"], volunteer: true).status() == 200
+      and held_by(beto) == []
+    expect reserve(flor, path, 0, "es").status() == 201
+    expect refusal_in(reserve(beto, path, 0, "es")) == "409 reserved"
+
+    expect flor.delete("/me").status() == 204
+    wait(5s)
+    expect reserve(beto, path, 0, "es").status() == 201
+  })
+}
+
+test "a reservation's time runs while the server is stopped, and no clock brings it back"
+    with scenarios {
+  with_server(() => {
+    District { beto, gil, path, .. } = district()
+    expect reserve(beto, path, 0, "es", seconds: 3_600).status() == 201
+    expect reserve(gil, path, 0, "ayr").status() == 201
+    kill()
+    wait(1h)
+    start([])
+    expect held_by(beto) == [] and held_by(gil) == [(path, "0 to ayr")]
+
+    wait(5s)
+    move_clock(-30m)
+    expect held_by(beto) == [] and held_by(gil) == [(path, "0 to ayr")]
   })
 }
 

@@ -52,12 +52,13 @@ pub fn hides_languages(
   get: Get,
   other: Str,
   listed: Profile,
+  now: Moment,
 ) -> ProofOnly<Bool> fails nothing {
   claim result
 
   if viewer == other { return proof_only(true) }
   before = outcome_of(state, viewer, get)
-  state.profiles.put(other, listed)
+  state.save_profile(other, listed, now)
   after = outcome_of(state, viewer, get)
   proof_only(identical(before, after))
 }

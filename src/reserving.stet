@@ -2,6 +2,8 @@
 import error
 import json { Json }
 import server/http { Request, Response, SignedIn }
+import server/jobs
+import server/saved_state { Tx }
 import server/verbs { Verbs }
 import ./closest { closest }
 import ./profile { Profile, Variety }
@@ -16,6 +18,9 @@ pub fn add_routes(edit router: http.Router<Text>) {
   router.write("POST /tips/:id/recordings/:number/reservation", reserve)
   router.read("GET /me/reservations", list_reservations)
   router.write("DELETE /me/reservations/:id/:variety", give_up)
+  router.background(
+    () => jobs.when_due(database, s => s.reservations.times(it => it.lapses), lapse)
+  )
 }
 
 type Seconds = Int where 1 <= it <= 604_800
@@ -70,7 +75,8 @@ fn hold(
     fail error.conflict("that retelling isn't among your suggestions", code: "not_suggested")
   }
 
-  if state.held_by(member, now).size >= max_held {
+  state.forget_ended(member, now)
+  if state.reserved_by(member).size >= max_held {
     fail error.conflict("you already hold ten reservations", code: "too_many_reservations")
   }
 
@@ -104,6 +110,13 @@ fn give_up(caller: SignedIn<Text>, request: Request, id: Str, variety: Str) -> R
 
     http.empty(204)
   })
+}
+
+// A reservation has ended before this runs. Removing it keeps it so if the clock is then set back.
+fn lapse(edit state: State, edit tx: Tx, work: Work) {
+  if state.reservations.get(work) is some(due) and due.until <= tx.now {
+    state.reservations.remove(work)
+  }
 }
 
 fn list_reservations(caller: SignedIn<Text>, request: Request) -> Reservations {

@@ -20,10 +20,13 @@ pub TipIndexes is store.Indexes<Text, Tip> {
 // A tip's id, and the variety to retell it in.
 pub type Work = (Text, Variety)
 
-pub data ReservationIndexes { holder: store.Index<Text> }
+pub data ReservationIndexes { holder: store.Index<Text>, lapses: store.Due }
 
 pub ReservationIndexes is store.Indexes<Work, Reservation> {
-  fn add_keys(edit self, _work: Work, saved: Reservation) { @holder.add(saved.holder) }
+  fn add_keys(edit self, _work: Work, saved: Reservation) {
+    @holder.add(saved.holder)
+    @lapses.add(saved.until)
+  }
 }
 
 pub type State {
@@ -76,6 +79,18 @@ pub fn State.reserved_in(self, id: Str, now: Moment) -> List<Variety> {
     .keys()
     .filter(work => @held(work, now) is not none)
     .map(work => work.1)
+}
+
+// Removes the member's reservations that have ended.
+pub fn State.forget_ended(edit self, member: Str, now: Moment) {
+  for work in @reserved_by(member) {
+    if @held(work, now) is none { @reservations.remove(work) }
+  }
+}
+
+pub fn State.save_profile(edit self, member: Str, take listed: Profile, now: Moment) {
+  @forget_ended(member, now)  // The new list mustn't bring back what the old one ended.
+  @profiles.put(member, listed)
 }
 
 // Claims read the tables through these, so that they share no slip with the code above.
