@@ -10,7 +10,7 @@ import server/scenarios {
   kill, move_clock, power_loss, start, wait,
 }
 import server/two_worlds
-import ./model { Model, Person, Voice }
+import ./model { Hold, Model, Person, Voice }
 
 fn with_server(scene: fn()) { scenarios.run(main, scene) }
 
@@ -502,7 +502,8 @@ fn take_step(
     }
     11 => {
       // Someone else then takes the name, and mustn't inherit the leaver's list or recordings.
-      expect clients[by].delete("/me").status() == 204
+      password = json.object().put("password", "member{by} password").finish()
+      expect clients[by].call("DELETE", "/me", password).status() == 204
       wait(5s)
       clients[by] = sign_up("member{by}")
       plain.leave(by)
@@ -510,6 +511,62 @@ fn take_step(
     12..=13 => expect retract(clients[maker], paths[tip], number).status()
       == plain.retract(tip, number, maker)
     else => plain.people[by] = choose_languages(clients[by], edit rng)
+  }
+}
+
+// Has a member try to reserve something or give it up, or else lets an hour pass.
+fn take_reserving_step(
+  clients: [TestClient],
+  paths: [Text],
+  edit plain: Model,
+  edit rng: random.Rng,
+) {
+  (by, tip) = (rng.below(clients.size), rng.below(paths.size))
+  var hold = Hold {
+    by,
+    tip,
+    source: rng.below(plain.tips[tip].size),
+    language: few_varieties[rng.below(few_varieties.size)],
+    is_brief: rng.below(2) == 0,
+  }
+
+  // Most tries are for work that's suggested, or that someone holds.
+  kind = rng.below(16)
+  if kind < 8 and rng.choice(plain.asked_of(by)) is some((asked, line)) {
+    [source, _, language, ..] =
+      line.replace(":", "").words().map(word => Text(word)) else panic("it isn't a suggestion")
+    hold = Hold {
+      ..hold,
+      tip: asked,
+      source: source.to_int() else panic("it isn't a number"),
+      language,
+    }
+  } else if kind >= 12 and rng.choice(plain.holds) is some(taken) {
+    hold = Hold { ..taken, by: if rng.below(3) == 0 { taken.by } else { by } }
+  }
+
+  (client, path) = (clients[hold.by], paths[hold.tip])
+  match kind {
+    11 => {
+      wait(1h)
+      plain.wait_an_hour()
+    }
+    15 => {
+      expect give_up(client, path, hold.language).status() == 204
+      plain.give_up(hold.by, hold.tip, hold.language)
+    }
+    else => {
+      wait(1ms)  // so that no two lapse together
+      reply = reserve(
+        client,
+        path,
+        hold.source,
+        hold.language,
+        if hold.is_brief { 3_600 } else { 604_800 },
+      )
+      expect (if reply.status() < 400 { "{reply.status()}" } else { refusal_in(reply) })
+        == plain.reserve(hold)
+    }
   }
 }
 
@@ -522,7 +579,9 @@ fn choose_languages(client: TestClient, edit rng: random.Rng) -> Person {
   Person { languages, volunteers }
 }
 
-fn expect_same_suggestions(client: TestClient, who: Int, paths: [Text], plain: Model) {
+fn expect_same_work(client: TestClient, who: Int, paths: [Text], plain: Model) {
+  expect held_by(client)
+    == plain.held_by(who).map(hold => (paths[hold.tip], "{hold.source} to {hold.language}"))
   if not plain.people[who].volunteers {
     expect client.get("/suggestions").status() == 403
     return
@@ -576,15 +635,18 @@ fn expect_same_listing(client: TestClient, person: Person, paths: [Text], plain:
 
 test "the service agrees with a plain model" with scenarios {
   set_time_limit(120s)
-  var rng = random.new(each(0..20))
+  seed = each(0..20)
+  var rng = random.new(seed), reserving_rng = random.new(seed + 1_000)
   with_server(() => {
     var clients = List.filled_by(6, who => sign_up("member{who}"))
     var plain = Model { people: clients.map(client => choose_languages(client, edit rng)) }
     var paths = List<Text>()
     for step in 0..70 {
       take_step(edit clients, edit paths, edit plain, edit rng, "words of step {step}")
+      plain.end_holds()
+      take_reserving_step(clients, paths, edit plain, edit reserving_rng)
       who = step % clients.size
-      expect_same_suggestions(clients[who], who, paths, plain)
+      expect_same_work(clients[who], who, paths, plain)
       expect_same_listing(clients[who], plain.people[who], paths, plain)
       for tip, voices in plain.tips {
         expect_same_tip(clients[who], plain.people[who], paths[tip], voices)

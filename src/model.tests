@@ -13,7 +13,10 @@ pub data Voice {
   is_withdrawn: Bool = false,
 }
 
-pub data Model { people: List<Person>, tips: List<List<Voice>> = [] }
+// A brief one lasts an hour, and any other outlasts the test.
+pub data Hold { by: Int, tip: Int, source: Int, language: Text, is_brief: Bool }
+
+pub data Model { people: List<Person>, tips: List<List<Voice>> = [], holds: List<Hold> = [] }
 
 // A recording, its source, and so on back to an original.
 fn chain(voices: [Voice], number: Int) -> List<Voice> {
@@ -51,8 +54,13 @@ pub fn served(voices: [Voice], person: Person) -> Int? {
   none
 }
 
-// The members who can't be served a tip now, and could be if it were also told in `language`.
-fn Model.gained(self, voices: [Voice], language: Str) -> List<Int> {
+// The members who can't be served a tip now, and could be if it were also told in `language`. Each
+// reservation counts as a recording.
+fn Model.gained(self, tip: Int, language: Str) -> List<Int> {
+  voices = @tips[tip] + @holds
+    .filter(hold => hold.tip == tip)
+    .map(hold => Voice { by: hold.by, language: hold.language, audio: "", source: hold.source })
+
   List
     .filled_by(@people.size, who => who)
     .filter(who => served(voices, @people[who]) is none and @people[who].languages.has(language))
@@ -65,13 +73,13 @@ pub fn Model.asked_of(self, asked: Int) -> List<(Int, Text)> {
   for tip, voices in @tips {
     source = served(voices, @people[asked]) else continue
     for language in @people[asked].languages {
-      direct = @gained(voices, language)
+      direct = @gained(tip, language)
       if direct.is_empty() { continue }
 
       var reached = Set.of(direct)
       for relay in direct {
         if relay == asked or not @people[relay].volunteers { continue }
-        for onward in @people[relay].languages { reached.extend(@gained(voices, onward)) }
+        for onward in @people[relay].languages { reached.extend(@gained(tip, onward)) }
       }
 
       line = "{source} to {language}: {reached.size} = {direct.size} + {reached.size - direct.size}"
@@ -98,6 +106,7 @@ pub fn Model.retell(edit self, tip: Int, source: Int, voice: Voice) -> Int {
   if is_gone(voices) { return 404 }
   if is_outdated(voices, source) or voices[source].is_withdrawn { return 409 }
   voices.push(Voice { ..voice, source })
+  @holds.retain(hold => hold.tip != tip or hold.language != voice.language)
   201
 }
 
@@ -108,6 +117,7 @@ pub fn Model.correct(edit self, tip: Int, number: Int, voice: Voice) -> Int {
   if is_outdated(voices, number) and number != latest_original(voices) { return 409 }
   voices[number].is_corrected = true
   voices.push(Voice { ..voice, source: voices[number].source })
+  @holds.retain(hold => hold.tip != tip or hold.language != voice.language)
   201
 }
 
@@ -125,4 +135,50 @@ pub fn Model.withdraw(edit self, tip: Int, number: Int, by: Int) -> Int {
   if voices[number].by != by { return 403 }
   voices[number].is_withdrawn = true
   204
+}
+
+// Call this after each change. No history is long enough to fill a tip.
+pub fn Model.end_holds(edit self) {
+  @holds = @holds.filter(hold => {
+    (voices, holder) = (@tips[hold.tip], @people[hold.by])
+    not is_outdated(voices, hold.source)
+      and not voices[hold.source].is_withdrawn
+      and holder.volunteers
+      and holder.languages.has(hold.language)
+      and holder.languages.has(voices[hold.source].language)
+  })
+}
+
+// Returns the status that the service should give, and the code of a refusal.
+pub fn Model.reserve(edit self, new: Hold) -> Text {
+  voices = @tips[new.tip]
+  if not @people[new.by].volunteers { return "403 not_volunteer" }
+  if is_gone(voices) { return "404 not_found" }
+  if is_outdated(voices, new.source) { return "409 outdated" }
+  if voices[new.source].is_withdrawn { return "409 withdrawn" }
+  for hold in @holds {
+    if hold.tip == new.tip and hold.language == new.language {
+      return if hold.by == new.by { "200" } else { "409 reserved" }
+    }
+  }
+
+  task = "{new.source} to {new.language}:"
+  if not @asked_of(new.by).any(((tip, line)) => tip == new.tip and line.starts_with(task)) {
+    return "409 not_suggested"
+  }
+
+  if @holds.count(hold => hold.by == new.by) == 10 { return "409 too_many_reservations" }
+  @holds.push(new)
+  "201"
+}
+
+pub fn Model.give_up(edit self, by: Int, tip: Int, language: Str) {
+  @holds.retain(hold => hold.by != by or hold.tip != tip or hold.language != language)
+}
+
+pub fn Model.wait_an_hour(edit self) { @holds.retain(hold => not hold.is_brief) }
+
+// What a member holds, soonest to lapse first.
+pub fn Model.held_by(self, who: Int) -> List<Hold> {
+  @holds.filter(hold => hold.by == who).sorted_by(hold => not hold.is_brief)
 }
