@@ -1459,7 +1459,10 @@ test "a member who doesn't volunteer can't tell anything about another's languag
       () => list_languages(beto, ["quy", "es"], volunteer: true),
     )
 
-    for outsider in [ana, celia] { record_a_tip(outsider) }
+    for outsider in [ana, celia] {
+      record_a_tip(outsider)
+      expect reserve(outsider, share(outsider, "quz", "words"), 0, "quy").status() == 403
+    }
   })
 }
 
@@ -1479,6 +1482,7 @@ test "a volunteer can't tell which member has which list" with scenarios {
 
     record_a_tip(dora)
     expect asked_of(dora) == List.filled(3, "0 to quy: 2 = 1 + 1")
+    expect reserve(dora, share(dora, "quz", "words"), 0, "quy").status() == 201
   })
 }
 
@@ -1487,16 +1491,44 @@ fn list_for_pair(relay: TestClient, listener: TestClient) -> Reply {
   list_languages(listener, ["en"])
 }
 
+test "nobody else can tell which volunteer holds a reservation" with scenarios {
+  set_time_limit(120s)
+  two_worlds.run(with_server, worlds => {
+    District { ana, beto, flor, gil, path, .. } = district()
+    _ = worlds.secretly_either(
+      owner: beto,
+      outsiders: [ana, gil],
+      () => reserve(beto, path, 0, "es"),
+      () => reserve(flor, path, 0, "es"),
+    )
+
+    expect reserve(ana, path, 0, "es").status() == 403
+    expect refusal_in(reserve(gil, path, 0, "es")) == "409 reserved"
+    expect reserve(gil, path, 0, "ayr").status() == 201
+    for outsider in [ana, gil] {
+      expect give_up(outsider, path, "es").status() == 204
+      record_a_tip(outsider)
+    }
+  })
+}
+
 test "a member's languages stay out of the log, and are erased when they leave" with scenarios {
   with_server(() => {
     since = checkpoint()
     ana = member("ana", ["quz", "rare-variety"], volunteer: true)
     expect list_languages(ana, ["rare-variety", "Rare-Variety"]).status() == 400
     expect asked_of(ana) == []
+
+    // A reservation names one of them too.
+    (beto, path) = (member("beto", ["rare-variety"]), share(sign_up("celia"), "quz", "words"))
+    expect reserve(ana, path, 0, "rare-variety").status() == 201
+    expect give_up(ana, path, "rare-variety").status() == 204
+    expect reserve(ana.with_header("idempotency-key", "again"), path, 0, "rare-variety").status()
+      == 201
     expect since.places_reached("rare-variety") == [] and since.places_reached("Rare-Variety") == []
     expect count_files_containing("rare-variety") > 0
 
-    expect ana.delete("/me").status() == 204
+    for leaver in [ana, beto] { expect leaver.delete("/me").status() == 204 }
     wait(day)
     expect count_files_containing("rare-variety") == 0
   })
