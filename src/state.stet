@@ -74,6 +74,7 @@ pub fn State.held_by(self, member: Str, now: Moment) -> List<(Work, Reservation)
 
 // The varieties in which someone holds a tip.
 pub fn State.reserved_in(self, id: Str, now: Moment) -> List<Variety> {
+  if @reservations.size() == 0 { return [] }  // Suggestions ask this of every tip.
   @reservations.all()
     .under(id)
     .keys()
