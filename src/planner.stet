@@ -28,7 +28,7 @@ spec fn is_exact(reach: Reach, members: [Profile], told: [Variety], variety: Var
 }
 
 // The varieties in which a tip can be heard now, or is reserved.
-spec fn covered(tip: Tip, reserved: [Variety]) -> [Variety] {
+pub spec fn covered(tip: Tip, reserved: [Variety]) -> [Variety] {
   heard = tip.recordings.filter(each => not each.is_outdated and each.note is not none)
   heard.map(each => each.variety) + reserved
 }

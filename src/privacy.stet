@@ -5,15 +5,14 @@ import error
 import ./accounts { Languages }
 import ./listening { Playback, TipPage, Wanted }
 import ./profile { Profile }
-import ./reserving { Reservations }
-import ./state { State }
+import ./reserving { holds }
+import ./state { State, Work }
 import ./tip { VoiceNote }
 import ./views { RecordingView, TipView }
 
 // The other GET routes that read the stored data, with their inputs. Add a case for each new one.
 pub type Get =
   | languages
-  | reservations(now: Moment)
   | tips(Wanted)
   | tip(id: Text)
   | closest(id: Text)
@@ -22,7 +21,6 @@ pub type Get =
 
 type Outcome =
   | languages(Languages)
-  | reservations(Reservations)
   | tips(TipPage)
   | tip(TipView)
   | recording(RecordingView)
@@ -36,7 +34,6 @@ fn outcome_of(state: State, viewer: Str, get: Get) -> Outcome {
 fn reply_to(state: State, viewer: Str, get: Get) -> Outcome {
   match get {
     :languages => :languages(accounts.languages_of(state, viewer))
-    :reservations(now) => :reservations(reserving.reservations_of(state, viewer, now))
     :tips(wanted) => :tips(listening.tips_for(state, viewer, wanted))
     :tip(id) => :tip(listening.tip_view(state, id))
     :closest(id) => :recording(listening.closest_view(state, viewer, id))
@@ -61,4 +58,25 @@ pub fn hides_languages(
   state.save_profile(other, listed, now)
   after = outcome_of(state, viewer, get)
   proof_only(identical(before, after))
+}
+
+// GET /me/reservations walks a table that saving a list can change, which two runs can't be proved
+// to agree on. But it's proved to show just what the viewer holds, and that stays the same.
+pub fn keeps_what_others_hold(
+  edit state: State,
+  viewer: Str,
+  other: Str,
+  listed: Profile,
+  now: Moment,
+) {
+  spec before = old state
+  claim identical(state.tips, before.tips)
+  claim every work: Work {
+    holds(state, viewer, work, now) == holds(before, viewer, work, now)
+      and if holds(state, viewer, work, now) {
+        state.reservations.row(work) == before.reservations.row(work)
+      }
+  }
+
+  if viewer != other { state.save_profile(other, listed, now) }
 }

@@ -53,6 +53,11 @@ pub fn State.recording(self, id: Str, number: Int) -> Recording {
 
 // The reservation of this work, unless there's none or it has ended.
 pub fn State.held(self, work: Work, now: Moment) -> Reservation? {
+  claim result == if @is_held(work, now) { @reservations.row(work) } else { none }
+  claim if result is some(saved) {
+    now < saved.until and @could_do(saved.holder, work, saved.source)
+  }
+
   saved = try @reservations.get(work)
   listed = @profile_of(saved.holder)
   is_held = try @tips.read(work.0, tip => saved.is_held(work.1, tip, listed, now))
@@ -61,11 +66,20 @@ pub fn State.held(self, work: Work, now: Moment) -> Reservation? {
 
 // The work that's saved in a member's name, whether or not they still hold it.
 pub fn State.reserved_by(self, member: Str) -> List<Work> {
+  claim every work: Work {
+    result.has(work) == (@reservations.row(work)?.holder == member)
+  }
+
   @reservations.all_with_key(it => it.holder, member).keys()
 }
 
 // What a member holds, by the older tip and then the variety.
 pub fn State.held_by(self, member: Str, now: Moment) -> List<(Work, Reservation)> {
+  claim every work: Work, saved: Reservation {
+    result.has((work, saved))
+      == (@reservations.row(work) == saved and saved.holder == member and @is_held(work, now))
+  }
+
   @reservations
     .all_with_key(it => it.holder, member)
     .to_list()
@@ -74,18 +88,50 @@ pub fn State.held_by(self, member: Str, now: Moment) -> List<(Work, Reservation)
 
 // The varieties in which someone holds a tip.
 pub fn State.reserved_in(self, id: Str, now: Moment) -> List<Variety> {
+  claim every variety: Variety { result.has(variety) == @is_held((id, variety), now) }
+
   if @reservations.size() == 0 { return [] }  // Suggestions ask this of every tip.
-  @reservations.all()
-    .under(id)
-    .keys()
-    .filter(work => @held(work, now) is not none)
-    .map(work => work.1)
+  saved = @reservations.all().under(id).keys()
+  prove every work: Work {
+    saved.has(work) == (work.0 == id and @reservations.row(work) is not none)
+  }
+
+  still_held = saved.filter(work => @held(work, now) is not none)
+  prove every work: Work {
+    still_held.has(work) == (work.0 == id and @is_held(work, now))
+  }
+
+  still_held.map(work => work.1)
 }
 
 // Removes the member's reservations that have ended.
 pub fn State.forget_ended(edit self, member: Str, now: Moment) {
-  for work in @reserved_by(member) {
-    if @held(work, now) is none { @reservations.remove(work) }
+  spec before = old self
+  claim identical(self, State { ..before, reservations: @reservations })
+  claim every work: Work {
+    saved = before.reservations.row(work)
+    @reservations.row(work)
+      == if saved?.holder == member and not before.is_held(work, now) { none } else { saved }
+  }
+
+  ended = @reserved_by(member).filter(work => @held(work, now) is none)
+  @remove_reservations(ended)
+}
+
+fn State.remove_reservations(edit self, removed: [Work]) {
+  spec before = old self
+  claim identical(self, State { ..before, reservations: @reservations })
+  claim every work: Work {
+    @reservations.row(work) == if removed.has(work) { none } else { before.reservations.row(work) }
+  }
+
+  for done, each in removed {
+    invariant every work: Work {
+      @reservations.row(work)
+        == if removed[..done].has(work) { none } else { before.reservations.row(work) }
+    }
+
+    @reservations.remove(each)
   }
 }
 
@@ -103,6 +149,23 @@ pub spec fn State.recording_at(self, id: Str, number: Int) -> Recording? {
   (try @tips.row(id)).recordings.get(number)
 }
 
+pub spec fn State.is_held(self, work: Work, now: Moment) -> Bool {
+  @reservations.row(work) is some(saved)
+    and @tips.row(work.0) is some(tip)
+    and @profiles.row(saved.holder) is some(listed)
+    and saved.is_held(work.1, tip, listed, now)
+}
+
+// The member volunteers in both varieties, and the source is current and still has its audio.
+spec fn State.could_do(self, member: Str, work: Work, source: Int) -> Bool {
+  @profiles.row(member)?.is_volunteer == true
+    and @recording_at(work.0, source) is some(recording)
+    and not recording.is_outdated
+    and recording.note is not none
+    and @listed_by(member).has(recording.variety)
+    and @listed_by(member).has(work.1)
+}
+
 // Saves a tip after a withdrawal, or removes it if none of its audio is left.
 pub fn State.keep_unless_silent(edit self, id: Str, take edited: Tip) {
   if edited.has_audio() { @tips.put(id, edited) } else { @tips.remove(id) }
@@ -117,7 +180,7 @@ pub fn State.remove_member(edit self, edit tx: Tx, _member: Str) -> Bool {
   // A new table won't compile until it's listed here.
   State { profiles: _, tips: _, reservations: _ } = self
   @profiles.remove(tx.user_id)
-  for work in @reserved_by(tx.user_id) { @reservations.remove(work) }
+  @remove_reservations(@reserved_by(tx.user_id))
 
   batch = @tips.all_with_key(it => it.voices, tx.user_id).limit(tips_per_removal).to_list()
   for (id, saved) in batch {
@@ -168,6 +231,15 @@ pub State is saved_state.Stored {
       own_reservations,
     )
     proved require kept_own_reservations
+
+    none_restored = profiles.all_changes(
+      before.profiles,
+      (member, _, _) => after.reserved_by(member)
+        .all(work => before.held(work, tx.now) is not none),
+    )
+    kept_none_restored =
+      tx.keeps_rule("a new list brings back no reservation that has ended", none_restored)
+    proved require kept_none_restored
   }
 }
 
@@ -207,4 +279,34 @@ fn outdates_only_own_branch(was: Tip?, now: Tip?, member: Str) -> Bool {
       or earlier.by == member
       or (earlier.source is some(source) and after.recordings.get(source)?.is_outdated == true)
   }
+}
+
+// No change to a tip that the rules allow brings back a reservation that has ended, and nor does
+// the passing of time.
+pub proof fn ended_stays_ended(
+  saved: Reservation,
+  variety: Variety,
+  listed: Profile,
+  was: Tip,
+  now: Tip,
+  changed_by: Str,
+  earlier: Moment,
+  later: Moment,
+) {
+  require saved.source < was.recordings.size, earlier <= later
+  require keeps_chains(was, now), changes_only_own_voice(was, now, changed_by)
+  claim if saved.is_held(variety, now, listed, later) {
+    saved.is_held(variety, was, listed, earlier)
+  }
+
+  counts_only_grow(was.recordings, now.recordings, saved.holder)
+}
+
+proof fn counts_only_grow(was: [Recording], now: [Recording], member: Str) {
+  require was.size <= now.size, every number, earlier in was { keeps_place(earlier, now[number]) }
+  claim was.count(each => each.source is not none) <= now.count(each => each.source is not none)
+  claim was.count(each => each.source is not none and each.by == member)
+    <= now.count(each => each.source is not none and each.by == member)
+
+  if was.size > 0 { counts_only_grow(was[1..], now[1..], member) }
 }

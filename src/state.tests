@@ -122,6 +122,14 @@ test "a member reserves only for themselves, and leaves what others hold" {
   expect is_allowed(before, "flor", state => state.reservations.put(spanish, reserved_by("flor")))
 }
 
+test "a new list brings back no reservation that has ended" {
+  var before = with_reservation()
+  before.profiles.put("beto", volunteer(["quz"]))
+  both = volunteer(["quz", "es"])
+  expect not is_allowed(before, "beto", state => state.profiles.put("beto", both))
+  expect is_allowed(before, "beto", state => state.save_profile("beto", both, Moment.epoch()))
+}
+
 test "a removed member's reservations are deleted, and nobody else's are" {
   var state = with_reservation(), tx = saved_state.fake_tx("beto", Moment.epoch())
   state.reservations.put(("tip", "ayr"), reserved_by("gil"))

@@ -63,6 +63,9 @@ fn best_for(state: State, member: Str, limit: PageSize, now: Moment) -> List<Sug
 
   claim if succeeds { is_ranked(result) }
   claim if succeeds { would_be_accepted(result, state, member) }
+  claim if succeeds {
+    every each in result { not state.is_held((each.tip, each.variety), now) }
+  }
 
   // If its tip has room for it, a needed retelling is only left out of a full list, in which
   // nothing reaches fewer listeners.
@@ -120,7 +123,7 @@ fn best_for(state: State, member: Str, limit: PageSize, now: Moment) -> List<Sug
 }
 
 // One list of languages for each member who has saved one.
-spec fn members_of(state: State) -> [Profile] { state.profiles.entries().map(entry => entry.1) }
+pub spec fn members_of(state: State) -> [Profile] { state.profiles.entries().map(entry => entry.1) }
 
 // Each is right for the tip that it names, and no retelling is asked for twice.
 spec fn are_right(suggestions: [Suggestion], state: State, listed: [Variety], now: Moment) -> Bool {
