@@ -117,6 +117,12 @@ fn best_for(state: State, member: Str, limit: PageSize, now: Moment) -> List<Sug
     }
 
     found.offer_all(offered)
+
+    // Each of this tip's needed retellings was offered, and so is either kept or outranked.
+    prove every each in offered {
+      asks_for(found.best, row.key(), each.variety)
+        or found.is_closed_to(reach_of(members_of(state), row.value(), reserved, each.variety))
+    }
   }
 
   found.best
