@@ -103,8 +103,6 @@ fn hold(
 
   until = now + Duration.from_seconds(seconds)
   new = Reservation { holder: member, source, next_number: tip.recordings.size, until }
-  prove now < until
-  prove state.profiles.row(member) is some(listed) and new.is_held(variety, tip, listed, now)
   state.reservations.put(work, new)
   prove state.is_held(work, now)
   (new, true)
@@ -138,7 +136,6 @@ fn has_new_listener(state: State, tip: Tip, reserved: [Variety], variety: Variet
 
     listed = row.value().understands
     prove state.profiles.entries().has((row.key(), row.value()))
-    prove members_of(state).has(row.value())
     if listed.has(variety) and not listed.any(each => told.has(each)) {
       prove is_reached_directly(row.value(), covered(tip, reserved), variety)
       return true

@@ -125,14 +125,7 @@ fn State.remove_reservations(edit self, removed: [Work]) {
     @reservations.row(work) == if removed.has(work) { none } else { before.reservations.row(work) }
   }
 
-  for done, each in removed {
-    invariant every work: Work {
-      @reservations.row(work)
-        == if removed[..done].has(work) { none } else { before.reservations.row(work) }
-    }
-
-    @reservations.remove(each)
-  }
+  for each in removed { @reservations.remove(each) }
 }
 
 pub fn State.save_profile(edit self, member: Str, take listed: Profile, now: Moment) {
