@@ -10,6 +10,12 @@ import ./built { Recording, join, largest_audio, start, upload, upload_status }
 data Tip is Json { recordings: List<Recording> }
 data Suggestion is Json { record_in: Text, reach: Int }
 data Suggestions is Json { suggestions: List<Suggestion> }
+data Reservation is Json { record_in: Text }
+data Reservations is Json { reservations: List<Reservation> }
+
+fn held_by(volunteer: web.Client) -> List<Text> {
+  volunteer.get_json<Reservations>("/me/reservations").reservations.map(each => each.record_in)
+}
 
 fn share_largest_recording(speaker: web.Client, audio: [u8]) -> Text {
   if upload_status(speaker, "/tips?variety=quz", audio + [0]) != 413 {
@@ -50,7 +56,17 @@ fn main() {
   suggested = speaker.get_json<Suggestions>("/suggestions").suggestions
   if suggested != [Suggestion { record_in: "v0", reach: 10 }] { panic("the suggestion is wrong") }
 
+  // A week's reservation is really on the disk, and ends when the tip is full.
+  _ = speaker.request(
+    "/tips/{tip}/recordings/0/reservation?variety=v0&seconds=604800",
+    web.Request { method: "POST" },
+  )
+  _ = exec.stop(server, :kill, 0s)
+  server = start()
+  if held_by(speaker) != ["v0"] { panic("the reservation is lost") }
+
   _ = upload(listener, "/tips/{tip}/recordings/999/retellings?variety=es", "the last one")
+  if not held_by(speaker).is_empty() { panic("a full tip is still reserved") }
   if not speaker.get_json<Suggestions>("/suggestions").suggestions.is_empty() {
     panic("a full tip is suggested")
   }
