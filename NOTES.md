@@ -51,7 +51,10 @@ None.
   stops volunteering, or no longer lists both varieties. Nothing else ends it, even if nobody needs
   the retelling any more.
 - A volunteer holds at most ten reservations. Asking again doesn't extend one, but they may give it
-  up and reserve it anew, as often as they like.
+  up and reserve it anew, as often as they like. So enough accounts can keep work out of everyone's
+  suggestions, though anyone may still record it.
+- A request to reserve that repeats an `Idempotency-Key` gets the first reply, even if that
+  reservation has since ended.
 - A volunteer may correct their own retelling. The correction keeps its source, and only that branch
   is outdated.
 - An outdated recording can't be retold or corrected (409), even if the upload began before it was

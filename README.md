@@ -1,8 +1,8 @@
 # Farm Tips Retold Aloud
 
 An HTTP store for spoken farm tips. Volunteers retell them in other languages, each listener is
-served the closest retelling that they understand, and each volunteer is told what to record next.
-NOTES.md has the finer rules.
+served the closest retelling that they understand, and each volunteer is told what to record next,
+and can reserve it. NOTES.md has the finer rules.
 
 ## Running it
 
@@ -24,9 +24,15 @@ ogg="Content-Type: audio/ogg"
 curl -X PUT $api/me/languages -H "$beto" --json '{"understands": ["quz", "es"], "volunteer": true}'
 curl -X PUT $api/me/languages -H "$celia" --json '{"understands": ["es"]}'
 
-# Ana shares a tip in Quechua. Beto is asked to retell it in Spanish, and Celia hears that.
+# Ana shares a tip in Quechua. Beto is asked to retell it in Spanish.
 tip=$(curl -s "$api/tips?variety=quz&title=Papa" -H "$ana" -H "$ogg" --data-binary @tip.ogg | field tip)
 curl $api/suggestions -H "$beto"
+
+# He reserves that for an hour, so nobody else is asked for it while he's recording.
+curl -X POST "$api/tips/$tip/recordings/0/reservation?variety=es&seconds=3600" -H "$beto"
+curl $api/me/reservations -H "$beto"
+
+# His upload ends the reservation, and Celia hears it.
 curl "$api/tips/$tip/recordings/0/retellings?variety=es" -H "$beto" -H "$ogg" --data-binary @retold.ogg
 curl $api/tips/$tip/closest/audio -H "$celia" -o heard.ogg
 
@@ -57,9 +63,22 @@ All but `/join`, `/login` and `/healthz` need the token. A refusal is `{"error":
 | `GET /tips/:id/closest`, `…/closest/audio` | The current recording with the fewest retellings that you understand. If there's none, 404 `outdated` or `not_retold` |
 | `GET /tips/:id/recordings/:number/audio` | That recording. An outdated one is 410, unless you add `?even_if_outdated=true`. A single `Range` gets 206, or 416 if it starts past the end |
 | `GET /suggestions?limit=` | For a volunteer: a `source`, the variety to `record_in`, and its `reach`, which is `direct` plus `two_step` |
+| `POST /tips/:id/recordings/:number/reservation?variety=&seconds=` | Reserves one of your suggestions, for 1 to 604,800 seconds, or two days by default. It has no body, and answers 201 with the `source`, `record_in`, and `until`, when it lapses |
+| `GET /me/reservations` | The `reservations` that you hold, soonest to lapse first, then by the older tip and the variety |
+| `DELETE /me/reservations/:tip/:variety` | Gives yours up. It's 204 even if you don't hold it |
 
 An upload's body is the audio, with an `audio/…` Content-Type. Its query has the `variety`, such as
 `quz`, `ayr` or `es-pe`, and may have a `title`. Send an `Idempotency-Key` header to retry it safely.
+
+**A reservation takes a retelling out of everyone's suggestions,** and the tip's others are counted
+as if it were recorded. It stops nobody from recording it anyway. A bad query gets 400, and otherwise
+the first of these that applies is the answer:
+1. 403 `not_volunteer`.
+2. The 404 or 409 that your retelling of that source would get.
+3. 200 with your reservation, unchanged, if you already hold that tip and variety.
+4. 409 `reserved`, if someone else does.
+5. 409 `not_suggested`, unless it would be in your suggestions, however far down.
+6. 409 `too_many_reservations`, if you hold ten.
 
 **A player should use the `audio` link from `…/closest`,** which always names the same recording, so
 it can seek. `…/closest/audio` can change between two requests, so it sends the whole recording
@@ -96,24 +115,37 @@ joins can work out which varieties that neighbor listed.
 **Suggestions,** from all the saved lists and tips to the reply
 - Every volunteer gets a list, and nobody else does.
 - Each suggestion goes from the volunteer's closest recording of the tip that it names, to another
-  variety that they listed. That retelling has a new listener, doesn't exist yet, is in the list
-  only once, and is one that the tip would accept from them.
+  variety that they listed. That retelling has a new listener, doesn't exist yet, isn't
+  reserved, is in the list only once, and is one that the tip would accept from them.
 - Its reach is exactly the number of members whom it newly reaches in one step or two, each counted
-  once. `direct` is exact too, and `two_step` is the rest.
+  once. `direct` is exact too, and `two_step` is the rest. A reserved variety counts as recorded.
 - The largest reach comes first, then the most direct listeners, then the fewest retellings.
 - There are at most `limit`. A retelling that the volunteer could make for a new listener is left
   out only if its tip has no room for it, or the list is full and nothing in it reaches fewer.
 
+**Reservations**
+- A tip has one holder at most in each variety. No route reserves in another member's name, or changes
+  or removes what another holds. That's also checked at every save.
+- Whatever is held hasn't lapsed, its source is current and has its audio, and its holder volunteers
+  and lists both varieties.
+- A new reservation is only granted for a retelling that has a new listener, from the volunteer's
+  closest recording, and lasts as long as they asked. Asking again changes nothing.
+- `GET /me/reservations` shows all that the caller holds, and nothing else.
+- One that has ended isn't brought back by a change to its tip, or by time passing. Nor is it by its
+  holder's next list of languages, which is also checked at every save.
+
 **A member's languages**
 - They make no difference to what another member gets from `GET /me/languages` or any `GET` under
   `/tips`, even in a refusal. That covers the six routes listed in src/privacy.stet, and says nothing
-  of timing. It leaves out suggestions, whose counts do depend on them.
+  of timing. Nor do they change what another member holds. That leaves out suggestions, whose counts
+  do depend on them, and so whether a retelling can be reserved.
 
 **Where the proofs stop.** They take the store's library at its word, and are about calls that
 return, so they don't rule out a panic, or a limit on time or memory. Those about replies end at the
 value that a handler is given to send. Of a recording that's shown, they cover its tip, number,
 variety, source, retellings and whether it's outdated. Suggestions and uploads are proved to agree
-on whether a tip has room, but how much room it has is only tested.
+on whether a tip has room, but how much room it has is only tested. That a reservation stays ended
+takes for granted that a removed tip's id is never used again.
 
 ## What's only tested
 
@@ -121,14 +153,20 @@ on whether a tip has room, but how much room it has is only tested.
   or a retraction, and sends the answer. Random histories, in which members also leave, are compared with a plain
   model. That also covers `GET /tips` and `GET /tips/:id`, and that tied suggestions go by the older
   tip and then the volunteer's list.
+- That a reservation is granted whenever it should be, which refusal comes first, the limit of ten,
+  and the order of the list. That giving it up ends it, as do a new recording in its variety and a
+  full tip, and that nothing but what NOTES.md lists does. The random histories include reservations.
+- That reservations survive crashes, and that one of two simultaneous requests wins. A lapsed one is
+  deleted within seconds, and setting the clock back after that doesn't restore it.
 - That a saved copy (`If-None-Match`) or a resumed download (`Range` and `If-Range`) gets the whole
   correction or a refusal, and that caches are told to ask before each use.
 - That a range of a recording's link is those bytes of that recording. With `If-Range` it has the
   same headers as the whole. Without, no cache may keep it, and it can't run as a page.
-- That uploads' replies give away nothing of another member's languages, and that suggestions don't
-  tell which member has which list. Those tests run the server twice with different lists, and
-  compare what every route tells the others. Another checks that a list isn't logged, and is gone
-  from the disk a day after its member leaves.
+- That uploads' replies give away nothing of another member's languages, that suggestions don't
+  tell which member has which list, and that nobody is told who holds a reservation. Those tests run
+  the server twice with different secrets, and compare what every route tells the others. Another
+  checks that a listed or reserved variety isn't logged, and is gone from the disk a day after its
+  member leaves.
 - A member's quota, which the library checks at each upload. The 1 GiB is filled through the built
   program, on a machine with 2 GiB of free disk. The limit on the number of recordings is tested at
   four, and not at 100,000.
@@ -155,3 +193,7 @@ three of 40 varieties, and a tenth of them volunteered.
 | 3,000 | 80,000, each told in one or two varieties | 0.03 s | 0.06 s | 0.1 s |
 | 300 | 20,000, each in a different four | 0.03 s | 0.15 s | 0.3 s |
 | 3,000 | 22,000, each in a different four | 0.07 s | 0.8 s | 1.6 s |
+
+Those had no reservations. With 2,000 held, a store like the first took about 0.1 s longer, and
+reserving took 1 ms. Reserving goes through the tip's other reservations while other writes wait:
+with 4,600 on one tip of 990 retellings, which takes 460 accounts, it took 0.08 s.
