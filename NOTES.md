@@ -1,7 +1,9 @@
 # Notes
 
 ## Open questions
-None.
+- Should a reservation end when a recording that's older than it is relabelled into its variety? For
+  now it doesn't, unless that's its source, since nothing was added to the tip and nothing else ends
+  one. So its holder may go on to record a retelling that the tip already has.
 
 ## Rules that must always hold
 1. I'm served a tip in a variety that I listed, with the fewest retellings behind it.
@@ -21,18 +23,21 @@ None.
 11. I only ever hold work that I could do now: between languages that I listed, from a recording
     that's current. A reservation that has ended never comes back.
 12. Nobody else is told who holds a reservation, since that would show my languages.
-13. A reservation never refuses anyone's upload, correction, retraction or withdrawal, and never
-    changes what a listener is served.
+13. A reservation never refuses anyone's upload, correction, relabelling, retraction or withdrawal,
+    and never changes what a listener is served.
+14. Nobody else can relabel my recording.
+15. Relabelling never changes any audio or chain, never outdates a recording, and never makes one
+    current again.
 
 ## Other rules
 - Anyone may join, and every member may hear every tip. There's no moderator: only a recording's
-  maker can correct, retract or withdraw it. So a noisy first retelling is served ahead of equally
-  close later ones, and enough accounts can fill a tip or the server, or inflate a reach.
+  maker can correct, relabel, retract or withdraw it. So a noisy first retelling is served ahead of
+  equally close later ones, and enough accounts can fill a tip or the server, or inflate a reach.
 - A variety is any tag of up to 35 lower-case letters, digits and hyphens that starts with a letter
   and doesn't end in a hyphen. A member lists at most 20.
 - Varieties match exactly. Someone who lists only `quz` (Cusco Quechua) isn't served `quy` (Ayacucho
   Quechua), and can list both.
-- A member's list limits what they're asked and served, and not what they may upload.
+- A member's list limits what they're asked and served, and not what they may upload or relabel.
 - Among equally close recordings, the variety that the listener listed first wins, and then the
   earlier recording.
 - A new listener is a member who can't be served the tip now. That includes volunteers, and those
@@ -50,6 +55,10 @@ None.
   outdated or withdrawn; when the tip has no room for its holder's retelling; or when its holder
   stops volunteering, or no longer lists both varieties. Nothing else ends it, even if nobody needs
   the retelling any more.
+- Those endings go by the labels as they are now. So relabelling ends a reservation if it gives the
+  reserved variety to a recording that was added since, or gives the source a variety that the holder
+  doesn't list. It also does if it gives the source the reserved variety, which leaves no two
+  languages to work between. No later label brings a reservation back.
 - A volunteer holds at most ten reservations. Asking again doesn't extend one, but they may give it
   up and reserve it anew, as often as they like. So enough accounts can keep work out of everyone's
   suggestions, though anyone may still record it.
@@ -60,6 +69,9 @@ None.
 - An outdated recording can't be retold or corrected (409), even if the upload began before it was
   outdated. The one exception is that a speaker may correct their latest original after retracting
   it, within the usual limits. The tip is then current from that correction.
+- Relabelling uses none of a tip's room or a member's quota, and works when either is full. The old
+  label isn't kept. A request that repeats an `Idempotency-Key` gets the first reply, and doesn't
+  undo a later label.
 - A retraction can't be undone. No quota or full tip refuses it, it uses up no limit, and on a full
   server it works wherever a withdrawal would. It ignores an `Idempotency-Key`, since a repeat
   changes nothing.
