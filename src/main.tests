@@ -1416,6 +1416,179 @@ test "a reservation's time runs while the server is stopped, and no clock brings
   })
 }
 
+fn relabel(client: TestClient, path: Str, number: Int, label: Str) -> Reply {
+  client.patch("{path}/recordings/{number}", label)
+}
+
+fn as_variety(variety: Str) -> Text { json.object().put("variety", variety).finish() }
+
+fn as_title(title: Str) -> Text { json.object().put("title", title).finish() }
+
+// A recording's variety, and its title as JSON.
+fn label_of(client: TestClient, path: Str, number: Int) -> Text {
+  (shown, at) = (client.get(path), "recordings.{number}")
+  "{shown.text_at("{at}.variety")} {shown.json_at("{at}.title")}"
+}
+
+// Ana shared her tip as quy by mistake, with the title Ppa, and has now relabelled it as quz.
+fn relabelled_village() -> Village {
+  (ana, celia, eva) = (member("ana", ["quz"]), member("celia", ["es"]), member("eva", ["ayr"]))
+  hugo = member("hugo", ["quy"])
+  beto = member("beto", ["quz", "es"], volunteer: true)
+  dani = member("dani", ["es", "ayr"], volunteer: true)
+  shared = upload(ana, "/tips?variety=quy&title=Ppa", "0123456789")
+  path = "/tips/{shared.text_at("tip")}"
+  expect hugo.get("{path}/closest").body == shared.body
+  expect ana.get("{path}/closest").status() == 404 and asked_of(beto) == [] and asked_of(dani) == []
+
+  wait(1m)
+  relabelled = relabel(ana, path, 0, as_variety("quz"))
+  expect relabelled.status() == 200
+  expect relabelled.body == shared.body.replace(`"variety":"quy"`, `"variety":"quz"`)
+  Village { ana, beto, celia, dani, eva, path }
+}
+
+test "a relabelled tip is served and suggested by its new variety, and stays so after a crash"
+    with scenarios {
+  with_server(() => {
+    Village { ana, beto, path, .. } = relabelled_village()
+    hugo = log_in("hugo")
+    for _ in 0..2 {
+      expect label_of(ana, path, 0) == `quz "Ppa"` and outdated(ana, path) == []
+      expect ana.get("{path}/closest/audio").body == "0123456789"
+      expect refusal_in(hugo.get("{path}/closest")) == "404 not_retold"
+      expect asked_of(beto) == ["0 to es: 3 = 2 + 1"]
+      kill()
+      start([])
+    }
+  })
+}
+
+// Beto retells 0 as es-pe, and Dani retells that in Aymara. Beto then relabels his as es.
+fn retell_and_relabel(people: Village) {
+  Village { beto, celia, dani, path, .. } = people
+  expect retell(beto, path, 0, "es-pe").int_at("number") == 1
+  expect retell(dani, path, 1, "ayr").int_at("number") == 2
+  expect refusal_in(celia.get("{path}/closest")) == "404 not_retold"
+  expect relabel(beto, path, 1, as_variety("es")).status() == 200
+}
+
+test "a relabelled retelling keeps its place in its chain, and outdates nothing" with scenarios {
+  with_server(() => {
+    people = relabelled_village()
+    Village { ana, beto, celia, dani, eva, path } = people
+    retell_and_relabel(people)
+    for client in [celia, dani] { expect client.get("{path}/closest").int_at("number") == 1 }
+    aymara = eva.get("{path}/closest")
+    expect ["number", "source", "retellings"].map(field => aymara.int_at(field)) == [2, 1, 2]
+    expect ana.get(path).int_at("recordings.size") == 3 and outdated(ana, path) == []
+    expect asked_of(beto) == [] and asked_of(dani) == []
+
+    expect relabel(beto, path, 1, as_variety("ayr")).status() == 200
+    expect eva.get("{path}/closest").int_at("number") == 1
+    expect refusal_in(celia.get("{path}/closest")) == "404 not_retold"
+    expect asked_of(beto) == ["0 to es: 1 = 1 + 0"] and asked_of(dani) == ["1 to es: 1 = 1 + 0"]
+  })
+}
+
+test "a label's field stays as it was if it's left out or null, and a title can be emptied"
+    with scenarios {
+  with_server(() => {
+    Village { ana, path, .. } = relabelled_village()
+    for label in [as_title("Papa"), `{}`, `{"title": null}`, `{"variety": null}`] {
+      reply = relabel(ana, path, 0, label)
+      expect reply.status() == 200 and reply.body == ana.get("/tips").json_at("tips.0.original")
+      expect label_of(ana, path, 0) == `quz "Papa"`
+    }
+
+    expect relabel(ana, path, 0, as_title("")).status() == 200
+    expect label_of(ana, path, 0) == `quz ""`
+
+    (variety, title) = ("q".repeat(35), "ñ".repeat(120))
+    longest = json.object().put("variety", variety).put("title", title).finish()
+    expect relabel(ana, path, 0, longest).status() == 200
+    expect label_of(ana, path, 0) == "{variety} \"{title}\""
+  })
+}
+
+test "only its maker can relabel a recording, and a bad label is refused first" with scenarios {
+  with_server(() => {
+    Village { ana, beto, path, .. } = relabelled_village()
+    expect relabel(anonymous(), path, 0, as_variety("es")).status() == 401
+    for label in [as_variety("es"), `{}`] {
+      expect refusal_in(relabel(beto, path, 0, label)) == "403 not_yours"
+    }
+
+    for (tip, number) in [(path, 9), (path, -1), ("/tips/nothing", 0)] {
+      expect refusal_in(relabel(ana, tip, number, as_variety("es"))) == "404 not_found"
+    }
+
+    too_long = json.object().put("variety", "es").put("title", "a".repeat(121)).finish()
+    for bad in [
+      as_variety("QUZ"),
+      as_variety(""),
+      too_long,
+      `{"title": 1}`,
+      `{"source": 0}`,
+      "[]",
+      "\{",
+      "",
+    ] {
+      for (client, number) in [(ana, 0), (ana, 9), (beto, 0)] {
+        expect relabel(client, path, number, bad).status() == 400
+      }
+    }
+
+    expect label_of(ana, path, 0) == `quz "Ppa"`
+  })
+}
+
+test "an outdated or withdrawn recording can't be relabelled" with scenarios {
+  with_server(() => {
+    people = relabelled_village()
+    Village { ana, beto, path, .. } = people
+    retell_and_relabel(people)
+    expect correct(ana, path, 0, "quz").int_at("number") == 3
+    expect refusal_in(relabel(ana, path, 0, as_variety("es"))) == "409 outdated"
+    expect refusal_in(relabel(beto, path, 1, as_variety("ayr"))) == "409 outdated"
+    expect relabel(ana, path, 3, as_title("Papa")).status() == 200
+    expect ana.delete("{path}/recordings/3").status() == 204
+    expect refusal_in(relabel(ana, path, 3, as_title("Papa"))) == "409 withdrawn"
+    expect label_of(ana, path, 3) == "quz null" and outdated(ana, path) == [0, 1, 2]
+
+    // When several refusals apply, the first is given.
+    expect retract(ana, path, 3).status() == 200
+    expect refusal_in(relabel(ana, path, 3, `{}`)) == "409 outdated"
+    expect refusal_in(relabel(beto, path, 3, `{}`)) == "403 not_yours"
+  })
+}
+
+test "a retelling can be relabelled when its tip has no more room" with scenarios {
+  with_server(() => {
+    Village { beto, celia, path, .. } = relabelled_village()
+    for _ in 0..100 { expect retell(beto, path, 0, "es-pe").status() == 201 }
+    expect refusal_in(retell(beto, path, 0, "es-pe")) == "409 tip_full"
+    expect relabel(beto, path, 100, as_variety("es")).status() == 200
+    expect celia.get("{path}/closest").int_at("number") == 100
+  })
+}
+
+test "relabelling takes none of a quota, frees none, and works when it's full" with scenarios {
+  with_small_quota(() => {
+    ana = sign_up("ana")
+    path = share(ana, "quy", "a".repeat(97))
+    for _ in 0..3 {
+      expect relabel(ana, path, 0, as_title("ñ".repeat(120))).status() == 200
+      expect retell(ana, path, 0, "es", "b").status() == 201
+    }
+
+    expect relabel(ana, path, 0, as_variety("quz")).status() == 200
+    expect is_over_quota(retell(ana, path, 0, "es", "b"))
+    wait(day)
+    expect ana.get("{path}/recordings/0/audio").body == "a".repeat(97)
+  })
+}
+
 // The next two tests find each route by themselves, starting from the requests that this sends.
 fn set_up_customer(name: Str) -> Customer {
   (owner, spare) = (member(name, ["quz", "ayr"], volunteer: true), log_in(name))

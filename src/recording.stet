@@ -1,4 +1,4 @@
-// The routes that add, retract and withdraw recordings. An upload has the audio as its body.
+// The routes that add, relabel, retract and withdraw recordings. An upload's body is its audio.
 import error
 import server/attachments
 import server/http { Created, Reply, Request, Response, SignedIn }
@@ -7,7 +7,7 @@ import server/saved_state { Tx }
 import server/verbs { Verbs }
 import ./profile { Variety }
 import ./state { database, State }
-import ./tip { Refusal, Tip, Title, Upload, VoiceNote }
+import ./tip { Label, Refusal, Tip, Title, Upload, VoiceNote }
 import ./views
 
 const max_audio_bytes = 32 << 20
@@ -19,6 +19,7 @@ pub fn add_routes(edit router: http.Router<Text>) {
     group.write_stream("POST /tips/:id/recordings/:number/correction", correct)
   })
 
+  router.write("PATCH /tips/:id/recordings/:number", relabel)
   router.write("POST /tips/:id/recordings/:number/retraction", retract)
   router.write("DELETE /tips/:id/recordings/:number", withdraw)
 }
@@ -84,6 +85,21 @@ fn correct(
       created(state, id, added)
     },
   )
+}
+
+fn relabel(
+  caller: SignedIn<Text>,
+  request: Request,
+  id: Str,
+  number: Int,
+  label: Label,
+) -> Response {
+  database.write(request, caller, (state, tx) => {
+    var edited = state.tip(id)
+    edited.relabel(number, tx.user_id, label) catch reason { fail views.refusal(reason) }
+    state.tips.put(id, edited)
+    http.json_of(200, views.recording(id, number, state.recording(id, number)))
+  })
 }
 
 // A repeat changes nothing, so it needs no idempotency key, and mustn't take up room to save one.

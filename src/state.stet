@@ -203,7 +203,8 @@ pub State is saved_state.Stored {
 
     own_voice =
       tips.all_changes(before.tips, (_, was, now) => changes_only_own_voice(was, now, tx.user_id))
-    kept_own_voice = tx.keeps_rule("a member adds and withdraws only their own voice", own_voice)
+    kept_own_voice =
+      tx.keeps_rule("a member adds, relabels and withdraws only their own voice", own_voice)
     proved require kept_own_voice
 
     own_corrections =
@@ -245,7 +246,7 @@ fn keeps_chains(was: Tip?, now: Tip?) -> Bool {
 
 fn keeps_place(was: Recording, now: Recording) -> Bool {
   now.by == was.by
-    and now.variety == was.variety
+    and now.made == was.made
     and now.source == was.source
     and (now.is_outdated or not was.is_outdated)
 }
@@ -258,10 +259,22 @@ fn changes_only_own_voice(was: Tip?, now: Tip?, member: Str) -> Bool {
     (some(before), some(after)) => every number, later in after.recordings {
       match before.recordings.get(number) {
         none => later.by == member
-        some(earlier) => later.note == earlier.note or (later.note is none and earlier.by == member)
+        some(earlier) => says_the_same(earlier, later)
+          or (earlier.by == member and maker_may_change(earlier, later))
       }
     }
   }
+}
+
+fn says_the_same(was: Recording, now: Recording) -> Bool {
+  now.variety == was.variety and now.note == was.note
+}
+
+// Its maker may withdraw a recording, or relabel one that stays current. Its audio is never
+// swapped.
+fn maker_may_change(was: Recording, now: Recording) -> Bool {
+  note = now.note else return now.variety == was.variety
+  not now.is_outdated and was.note?.file == note.file and was.note?.media_type == note.media_type
 }
 
 fn outdates_only_own_branch(was: Tip?, now: Tip?, member: Str) -> Bool {
@@ -274,8 +287,15 @@ fn outdates_only_own_branch(was: Tip?, now: Tip?, member: Str) -> Bool {
   }
 }
 
-// No change to a tip that the rules allow brings back a reservation that has ended, and nor does
-// the passing of time.
+fn keeps_varieties(was: Tip?, now: Tip?) -> Bool {
+  (some(before), some(after)) = (was, now) else return true
+  every number, earlier in before.recordings {
+    after.recordings.get(number)?.variety == earlier.variety
+  }
+}
+
+// Unless it changes a variety, no change to a tip that the rules allow brings back a reservation
+// that has ended. Nor does the passing of time.
 pub proof fn ended_stays_ended(
   saved: Reservation,
   variety: Variety,
@@ -288,6 +308,7 @@ pub proof fn ended_stays_ended(
 ) {
   require saved.source < was.recordings.size, earlier <= later
   require keeps_chains(was, now), changes_only_own_voice(was, now, changed_by)
+  require keeps_varieties(was, now)
   claim if saved.is_held(variety, now, listed, later) {
     saved.is_held(variety, was, listed, earlier)
   }

@@ -1,7 +1,7 @@
 // These tests break each rule in `State.rules` on purpose. The routes never do, so nothing else
 // would notice if a rule were weakened or removed.
 import ./samples { spoken, volunteer }
-import ./tip { Upload }
+import ./tip { Label, Upload, VoiceNote }
 
 // Returns whether the rules let `member` make this edit to `before`.
 fn is_allowed(before: State, member: Str, make_edit: fn(edit State)) -> Bool {
@@ -44,9 +44,8 @@ fn may_replace(member: Str, was: Tip?, now: Tip?) -> Bool {
 test "a recording keeps its place" {
   expect not may_replace("beto", retold_tip(), Tip(spoken("ana", "quz")))
 
-  var relabeled = Tip(spoken("ana", "quz"))
-  _ = relabeled.retell(0, Upload { ..spoken("beto", "es"), variety: "ayr" })
-  expect not may_replace("beto", retold_tip(), relabeled)
+  redated = Tip(Upload { ..spoken("ana", "quz"), made: Moment.epoch() + 1h })
+  expect not may_replace("ana", Tip(spoken("ana", "quz")), redated)
 
   // These two differ only in the source of the last retelling.
   var far = retold_tip(), near = retold_tip()
@@ -58,6 +57,34 @@ test "a recording keeps its place" {
 test "nobody swaps a recording's audio, which would get round a correction" {
   swapped = Tip(Upload { ..spoken("ana", "quz"), note: spoken("beto", "quz").note })
   expect not may_replace(each("ana", "beto"), Tip(spoken("ana", "quz")), swapped)
+}
+
+test "nobody changes a recording's media type, or restores its audio" {
+  said = spoken("ana", "quz")
+  retyped = Tip(Upload { ..said, note: VoiceNote { ..said.note, media_type: "audio/wav" } })
+  expect not may_replace("ana", Tip(said), retyped)
+
+  var withdrawn = retold_tip()
+  withdrawn.withdraw(0, "ana")
+  expect not may_replace("ana", withdrawn, retold_tip())
+}
+
+test "a member relabels only their own recording, and only while it can be played" {
+  var was = retold_tip(), now = retold_tip()
+  now.relabel(1, "beto", each(Label { variety: "ayr" }, Label { title: "Papa" }))
+  expect may_replace("beto", was, now) and not may_replace("ana", was, now)
+
+  _ = was.retract(0, "ana")
+  _ = now.retract(0, "ana")
+  expect not may_replace("beto", was, now)
+}
+
+test "a withdrawn recording keeps its variety" {
+  var was = retold_tip(), now = retold_tip()
+  now.relabel(1, "beto", Label { variety: "ayr" })
+  was.withdraw(1, "beto")
+  now.withdraw(1, "beto")
+  expect not may_replace("beto", was, now)
 }
 
 test "an outdated recording stays outdated" {

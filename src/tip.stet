@@ -1,4 +1,5 @@
 // A tip, and the chains of recordings that retell it.
+import json { Json }
 import server/attachments
 import server/store
 import ./profile { Variety }
@@ -9,6 +10,10 @@ pub type Title = Text where it.char_count() <= 120, "can't be over 120 character
 pub data VoiceNote { file: attachments.File, media_type: Text, title: Title }
 
 pub data Upload { by: Text, variety: Variety, made: Moment, note: VoiceNote }
+
+// A new label for a recording. What's none stays as it was.
+pub data Label { variety: Variety? = none, title: Title? = none }
+pub Label is Json
 
 pub data Recording {
   by: Text,
@@ -236,6 +241,39 @@ fn mark_outdated(edit recordings: List<Recording>, root: Int) {
         or (recordings[number].source is some(source) and recordings[source].is_outdated) {
       recordings[number].is_outdated = true
     }
+  }
+}
+
+// Changes a recording's variety or title. The advice is the same, so nothing is outdated.
+pub fn Tip.relabel(edit self, number: Int, member: Str, label: Label) {
+  spec before = old @recordings
+  claim succeeds
+    == (before.get(number) is some(recording)
+      and recording.by == member
+      and not recording.is_outdated
+      and recording.note is not none)
+  claim if fails { identical(self, old self) }
+  claim @recordings.size == before.size
+  claim if succeeds {
+    every at, was in before {
+      identical(@recordings[at], if at == number { after_relabelling(was, label) } else { was })
+    }
+  }
+
+  recording = @recordings.get(number) else fail Refusal.no_such_recording
+  if recording.by != member { fail Refusal.not_yours }
+  if recording.is_outdated { fail Refusal.outdated }
+  var note = recording.note else fail Refusal.withdrawn
+  if label.title is some(title) { note.title = title }
+  @recordings[number].note = note
+  if label.variety is some(variety) { @recordings[number].variety = variety }
+}
+
+spec fn after_relabelling(recording: Recording, label: Label) -> Recording {
+  Recording {
+    ..recording,
+    variety: label.variety else recording.variety,
+    note: recording.note.map(note => VoiceNote { ..note, title: label.title else note.title }),
   }
 }
 
