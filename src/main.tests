@@ -1589,6 +1589,55 @@ test "relabelling takes none of a quota, frees none, and works when it's full" w
   })
 }
 
+test "a reservation ends for good when its source gets a variety that its holder can't work from"
+    with scenarios {
+  variety = each("quy", "es")
+  with_server(() => {
+    people = district()
+    District { ana, beto, flor, path, .. } = people
+    expect reserve(beto, path, 0, "es").status() == 201
+    expect relabel(ana, path, 0, as_variety(variety)).status() == 200 and held_by(beto) == []
+
+    expect relabel(ana, path, 0, as_variety("quz")).status() == 200 and held_by(beto) == []
+    expect people.asked() == asked_at_first
+    expect reserve(flor, path, 0, "es").status() == 201
+  })
+}
+
+test "a reservation that a new recording ended stays so when that's relabelled" with scenarios {
+  first_label = each("es", "es-pe")
+  with_server(() => {
+    people = district()
+    District { beto, flor, path, .. } = people
+    expect reserve(beto, path, 0, "es").status() == 201
+    expect retell(flor, path, 0, first_label).status() == 201
+    for variety in ["es", "es-pe"] {
+      expect relabel(flor, path, 1, as_variety(variety)).status() == 200 and held_by(beto) == []
+    }
+
+    expect people.asked() == asked_at_first
+  })
+}
+
+test "a reservation outlasts any other label, and shows its source's new one" with scenarios {
+  with_server(() => {
+    District { ana, beto, flor, path, .. } = district()
+    expect list_languages(beto, ["quz", "quy", "es"], volunteer: true).status() == 200
+    expect retell(flor, path, 0, "es-pe").status() == 201
+    until = reserve(beto, path, 0, "es").text_at("until")
+    for label in [as_title("Papa"), as_variety("quy")] {
+      relabelled = relabel(ana, path, 0, label)
+      held = beto.get("/me/reservations")
+      expect held.json_at("reservations.0.source") == relabelled.body
+      expect held.text_at("reservations.0.until") == until
+    }
+
+    // This recording is older than the reservation (NOTES.md's open question).
+    expect relabel(flor, path, 1, as_variety("es")).status() == 200
+    expect held_by(beto) == [(path, "0 to es")]
+  })
+}
+
 // The next two tests find each route by themselves, starting from the requests that this sends.
 fn set_up_customer(name: Str) -> Customer {
   (owner, spare) = (member(name, ["quz", "ayr"], volunteer: true), log_in(name))

@@ -97,7 +97,7 @@ fn relabel(
   database.write(request, caller, (state, tx) => {
     var edited = state.tip(id)
     edited.relabel(number, tx.user_id, label) catch reason { fail views.refusal(reason) }
-    state.tips.put(id, edited)
+    state.save_relabelled(id, edited, tx.now)
     http.json_of(200, views.recording(id, number, state.recording(id, number)))
   })
 }

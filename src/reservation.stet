@@ -11,14 +11,16 @@ pub data Reservation {
 
 // Whether the reservation has yet to end. `listed` is its holder's profile.
 //
-// This is worked out each time, so that a change to a tip never has to look at its reservations.
-// What ends one here can't be undone in a tip, which only grows, and never restores a recording.
+// This is worked out each time, so that most changes to a tip needn't look at its reservations. A
+// tip only grows, and never restores a recording, so only a new variety could undo an ending there.
+// `State.save_relabelled` sees to that.
 pub fn Reservation.is_held(self, variety: Variety, tip: Tip, listed: Profile, now: Moment) -> Bool {
   now < @until
     and tip.refusal_to_retell(@source, @holder) is none
     and listed.is_volunteer
     and listed.understands.has(variety)
     and listed.understands.has(tip.recordings[@source].variety)
+    and tip.recordings[@source].variety != variety
     and every number in @next_number..tip.recordings.size {
       tip.recordings[number].variety != variety
     }

@@ -1,4 +1,5 @@
 import ./samples { listener, spoken, volunteer }
+import ./tip { Label }
 
 // Ana's tip is recording 0, and Dani retold it in Aymara as 1. Its Spanish, 2, was withdrawn.
 fn retold_tip() -> Tip {
@@ -47,6 +48,13 @@ test "a reservation ends with its source, and with no other recording" {
   expect not outlasts(tip => { _ = tip.correct(1, spoken("dani", "ayr")) })
   expect outlasts(tip => tip.withdraw(0, "ana"))
   expect outlasts(tip => { _ = tip.retract(2, "flor") })
+}
+
+test "a reservation ends unless its source's new variety is another that its holder lists" {
+  var tip = retold_tip()
+  tip.relabel(1, "dani", Label { variety: "quy" })
+  expect not is_kept(tip) and is_kept(tip, volunteer(["quy", "es"]))
+  expect not outlasts(edited => edited.relabel(1, "dani", Label { variety: "es" }))
 }
 
 fn add_retellings(edit tip: Tip, count: Int, by: fn(Int) -> Text) {

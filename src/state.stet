@@ -133,6 +133,22 @@ pub fn State.save_profile(edit self, member: Str, take listed: Profile, now: Mom
   @profiles.put(member, listed)
 }
 
+pub fn State.save_relabelled(edit self, id: Str, take edited: Tip, now: Moment) {
+  // The new variety mustn't bring back what the old one ended.
+  if not keeps_varieties(@tips.get(id), edited) { @remove_reservations(@ended_in(id, now)) }
+  @tips.put(id, edited)
+}
+
+// The reservations of a tip that have ended, and are still saved.
+fn State.ended_in(self, id: Str, now: Moment) -> List<Work> {
+  claim every work: Work {
+    result.has(work)
+      == (work.0 == id and @reservations.row(work) is not none and not @is_held(work, now))
+  }
+
+  @reservations.all().under(id).keys().filter(work => @held(work, now) is none)
+}
+
 // Claims read the tables through these, so that they share no slip with the code above.
 pub spec fn State.listed_by(self, member: Str) -> [Variety] {
   if @profiles.row(member) is some(saved) { saved.understands } else { [] }
@@ -149,7 +165,7 @@ pub spec fn State.is_held(self, work: Work, now: Moment) -> Bool {
     and saved.is_held(work.1, tip, listed, now)
 }
 
-// The member volunteers in both varieties, and the source is current and still has its audio.
+// The member volunteers in two different varieties, and the source is current and has its audio.
 spec fn State.could_do(self, member: Str, work: Work, source: Int) -> Bool {
   @profiles.row(member)?.is_volunteer == true
     and @recording_at(work.0, source) is some(recording)
@@ -157,6 +173,7 @@ spec fn State.could_do(self, member: Str, work: Work, source: Int) -> Bool {
     and recording.note is not none
     and @listed_by(member).has(recording.variety)
     and @listed_by(member).has(work.1)
+    and recording.variety != work.1
 }
 
 // Saves a tip after a withdrawal, or removes it if none of its audio is left.
@@ -234,6 +251,15 @@ pub State is saved_state.Stored {
     kept_none_restored =
       tx.keeps_rule("a new list brings back no reservation that has ended", none_restored)
     proved require kept_none_restored
+
+    stay_ended = tips.all_changes(
+      before.tips,
+      (id, was, now) => keeps_varieties(was, now)
+        or before.ended_in(id, tx.now).all(work => not reservations.has(work)),
+    )
+    kept_stay_ended =
+      tx.keeps_rule("a new variety brings back no reservation that has ended", stay_ended)
+    proved require kept_stay_ended
   }
 }
 

@@ -157,6 +157,14 @@ test "a new list brings back no reservation that has ended" {
   expect is_allowed(before, "beto", state => state.save_profile("beto", both, Moment.epoch()))
 }
 
+test "a new variety brings back no reservation that has ended" {
+  var before = with_reservation()
+  restored = before.tip("tip")
+  before.tips.put("tip", Tip(Upload { ..spoken("ana", "quz"), variety: "quy" }))
+  expect not is_allowed(before, "ana", state => state.tips.put("tip", restored))
+  expect is_allowed(before, "ana", state => state.save_relabelled("tip", restored, Moment.epoch()))
+}
+
 test "a removed member's reservations are deleted, and nobody else's are" {
   var state = with_reservation(), tx = saved_state.fake_tx("beto", Moment.epoch())
   state.reservations.put(("tip", "ayr"), reserved_by("gil"))
