@@ -542,7 +542,7 @@ fn take_reserving_step(
       language,
     }
   } else if kind >= 12 and rng.choice(plain.holds) is some(taken) {
-    hold = Hold { ..taken, by: if rng.below(3) == 0 { taken.by } else { by } }
+    hold = Hold { ..taken, by: if rng.below(3) == 0 { taken.by } else { by }, added_since: [] }
   }
 
   (client, path) = (clients[hold.by], paths[hold.tip])
@@ -564,10 +564,36 @@ fn take_reserving_step(
         hold.language,
         if hold.is_brief { 3_600 } else { 604_800 },
       )
-      expect (if reply.status() < 400 { "{reply.status()}" } else { refusal_in(reply) })
-        == plain.reserve(hold)
+      expect outcome_in(reply) == plain.reserve(hold)
     }
   }
+}
+
+// Has a member try to relabel one recording, twice in a row, as if the first label were wrong too.
+fn take_relabelling_step(
+  clients: [TestClient],
+  paths: [Text],
+  edit plain: Model,
+  edit rng: random.Rng,
+) {
+  // Most tries are on a tip that's reserved, by the member who may make them.
+  var tip = rng.below(paths.size), by = rng.below(clients.size)
+  if rng.below(4) > 0 and rng.choice(plain.holds) is some(hold) { tip = hold.tip }
+  number = rng.below(plain.tips[tip].size)
+  if rng.below(4) > 0 { by = plain.tips[tip][number].by else by }
+
+  for _ in 0..2 {
+    language = few_varieties.get(rng.below(few_varieties.size + 1))
+    title: Text? = rng.choice([none, some(""), some("Papa")]) else none
+    label = json.object().put("variety", language).put("title", title).finish()
+    expect outcome_in(relabel(clients[by], paths[tip], number, label))
+      == plain.relabel(tip, number, by, language, title)
+    plain.end_holds()
+  }
+}
+
+fn outcome_in(reply: Reply) -> Text {
+  if reply.status() < 400 { "{reply.status()}" } else { refusal_in(reply) }
 }
 
 fn choose_languages(client: TestClient, edit rng: random.Rng) -> Person {
@@ -610,6 +636,7 @@ fn expect_same_tip(client: TestClient, person: Person, path: Str, voices: [Voice
   for number, voice in voices {
     at = "recordings.{number}"
     expect shown.text_at("{at}.variety") == voice.language
+    if not voice.is_withdrawn { expect shown.text_at("{at}.title") == voice.title }
     expect shown.json_at("{at}.source") == json.encode(voice.source)
     expect shown.json_at("{at}.outdated") == json.encode(model.is_outdated(voices, number))
     expect (shown.json_at("{at}.audio") == "null") == voice.is_withdrawn
@@ -637,6 +664,7 @@ test "the service agrees with a plain model" with scenarios {
   set_time_limit(120s)
   seed = each(0..20)
   var rng = random.new(seed), reserving_rng = random.new(seed + 1_000)
+  var relabelling_rng = random.new(seed + 2_000)
   with_server(() => {
     var clients = List.filled_by(6, who => sign_up("member{who}"))
     var plain = Model { people: clients.map(client => choose_languages(client, edit rng)) }
@@ -645,6 +673,10 @@ test "the service agrees with a plain model" with scenarios {
       take_step(edit clients, edit paths, edit plain, edit rng, "words of step {step}")
       plain.end_holds()
       take_reserving_step(clients, paths, edit plain, edit reserving_rng)
+      if step % 3 == 2 {
+        take_relabelling_step(clients, paths, edit plain, edit relabelling_rng)
+      }
+
       who = step % clients.size
       expect_same_work(clients[who], who, paths, plain)
       expect_same_listing(clients[who], plain.people[who], paths, plain)

@@ -7,6 +7,7 @@ pub data Voice {
   by: Int?,  // None once its maker has left.
   language: Text,
   audio: Text,
+  title: Text = "",
   source: Int?,
   is_corrected: Bool = false,
   is_retracted: Bool = false,
@@ -14,7 +15,14 @@ pub data Voice {
 }
 
 // A brief one lasts an hour, and any other outlasts the test.
-pub data Hold { by: Int, tip: Int, source: Int, language: Text, is_brief: Bool }
+pub data Hold {
+  by: Int,
+  tip: Int,
+  source: Int,
+  language: Text,
+  is_brief: Bool,
+  added_since: List<Int> = [],  // The recordings that its tip has gained.
+}
 
 pub data Model { people: List<Person>, tips: List<List<Voice>> = [], holds: List<Hold> = [] }
 
@@ -100,13 +108,20 @@ pub fn Model.leave(edit self, who: Int) {
   }
 }
 
+fn Model.add(edit self, tip: Int, voice: Voice) {
+  for edit hold in @holds {
+    if hold.tip == tip { hold.added_since.push(@tips[tip].size) }
+  }
+
+  @tips[tip].push(voice)
+}
+
 // These return the status that the service should give. The upload's `source` is ignored.
 pub fn Model.retell(edit self, tip: Int, source: Int, voice: Voice) -> Int {
   edit voices = @tips[tip]
   if is_gone(voices) { return 404 }
   if is_outdated(voices, source) or voices[source].is_withdrawn { return 409 }
-  voices.push(Voice { ..voice, source })
-  @holds.retain(hold => hold.tip != tip or hold.language != voice.language)
+  @add(tip, Voice { ..voice, source })
   201
 }
 
@@ -116,8 +131,7 @@ pub fn Model.correct(edit self, tip: Int, number: Int, voice: Voice) -> Int {
   if voices[number].by != voice.by { return 403 }
   if is_outdated(voices, number) and number != latest_original(voices) { return 409 }
   voices[number].is_corrected = true
-  voices.push(Voice { ..voice, source: voices[number].source })
-  @holds.retain(hold => hold.tip != tip or hold.language != voice.language)
+  @add(tip, Voice { ..voice, source: voices[number].source })
   201
 }
 
@@ -137,6 +151,25 @@ pub fn Model.withdraw(edit self, tip: Int, number: Int, by: Int) -> Int {
   204
 }
 
+// Returns the status that the service should give, and the code of a refusal.
+pub fn Model.relabel(
+  edit self,
+  tip: Int,
+  number: Int,
+  by: Int,
+  language: Text?,
+  title: Text?,
+) -> Text {
+  edit voices = @tips[tip]
+  if is_gone(voices) { return "404 not_found" }
+  if voices[number].by != by { return "403 not_yours" }
+  if is_outdated(voices, number) { return "409 outdated" }
+  if voices[number].is_withdrawn { return "409 withdrawn" }
+  if language is some(given) { voices[number].language = given }
+  if title is some(given) { voices[number].title = given }
+  "200"
+}
+
 // Call this after each change. No history is long enough to fill a tip.
 pub fn Model.end_holds(edit self) {
   @holds = @holds.filter(hold => {
@@ -146,6 +179,8 @@ pub fn Model.end_holds(edit self) {
       and holder.volunteers
       and holder.languages.has(hold.language)
       and holder.languages.has(voices[hold.source].language)
+      and voices[hold.source].language != hold.language
+      and not hold.added_since.any(number => voices[number].language == hold.language)
   })
 }
 
