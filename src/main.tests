@@ -1621,6 +1621,94 @@ test "relabelling takes none of a quota, frees none, and works when it's full" w
   })
 }
 
+// Each run has a different fault, as for a correction.
+test "whatever fails, a label is saved whole or not at all, and can be sent again" with scenarios {
+  set_time_limit(120s)
+  with_server(() => {
+    ana = sign_up("ana")
+    path = share(ana, "quy", "words")
+    label = `{"variety": "quz", "title": "Papa"}`
+    reply = simulate(() => relabel(ana, path, 0, label))
+
+    saved = label_of(ana, path, 0)
+    expect saved == `quz "Papa"` or (saved == `quy ""` and reply.end is not :status(200))
+    expect relabel(ana, path, 0, label).status() == 200
+    power_loss()
+    start([])
+    expect label_of(ana, path, 0) == `quz "Papa"`
+    expect ana.get("{path}/recordings/0/audio").body == "words"
+  })
+}
+
+test "a relabelling that's repeated under its key doesn't undo a later one" with scenarios {
+  with_server(() => {
+    ana = sign_up("ana")
+    (path, keyed) = (share(ana, "quy", "words"), ana.with_header("idempotency-key", "label"))
+    first = relabel(keyed, path, 0, as_variety("es"))
+    expect relabel(ana, path, 0, as_variety("quz")).status() == 200
+    expect relabel(keyed, path, 0, as_variety("es")).body == first.body
+    expect label_of(ana, path, 0) == `quz ""`
+  })
+}
+
+test "a variety, a title and a retelling that are sent at the same time are all kept"
+    with scenarios {
+  with_server(() => {
+    (ana, beto) = (sign_up("ana"), sign_up("beto"))
+    path = share(ana, "quy", "words")
+    statuses = simulate(only: [], () => tasks.map_index(3, i => match i {
+      0 => retell(beto, path, 0, "es").status()
+      1 => relabel(ana, path, 0, as_variety("quz")).status()
+      else => relabel(ana, path, 0, as_title("Papa")).status()
+    }))
+
+    expect statuses == [201, 200, 200]
+    expect label_of(ana, path, 0) == `quz "Papa"` and label_of(ana, path, 1) == `es ""`
+  })
+}
+
+test "a relabelling that races a retraction is kept or refused, and doesn't undo it"
+    with scenarios {
+  with_server(() => {
+    ana = sign_up("ana")
+    path = share(ana, "quy", "words")
+    replies = simulate(only: [], () => tasks.map_index(2, i => {
+      if i == 0 { relabel(ana, path, 0, as_variety("quz")) } else { retract(ana, path, 0) }
+    }))
+
+    expect replies[1].status() == 200 and outdated(ana, path) == [0]
+    if replies[0].status() == 200 {
+      expect label_of(ana, path, 0) == `quz ""`
+    } else {
+      expect refusal_in(replies[0]) == "409 outdated" and label_of(ana, path, 0) == `quy ""`
+    }
+  })
+}
+
+test "a reservation that races its source's relabelling is ended or refused" with scenarios {
+  with_server(() => {
+    (ana, _) = (sign_up("ana"), member("celia", ["es"]))
+    beto = member("beto", ["quz", "es"], volunteer: true)
+    path = share(ana, "quz", "words")
+    outcomes = simulate(
+      only: [],
+      () => tasks.map_index(
+        2,
+        i => outcome_in(
+          if i == 0 {
+            reserve(beto, path, 0, "es")
+          } else {
+            relabel(ana, path, 0, as_variety("quy"))
+          }
+        ),
+      ),
+    )
+
+    expect outcomes == ["201", "200"] or outcomes == ["409 not_suggested", "200"]
+    expect relabel(ana, path, 0, as_variety("quz")).status() == 200 and held_by(beto) == []
+  })
+}
+
 test "a reservation ends for good when its source gets a variety that its holder can't work from"
     with scenarios {
   variety = each("quy", "es")
@@ -1675,6 +1763,7 @@ fn set_up_customer(name: Str) -> Customer {
   (owner, spare) = (member(name, ["quz", "ayr"], volunteer: true), log_in(name))
   path = share(owner, "quz", "{name} speaks")
   expect retell(owner, path, 0, "es").status() == 201
+  expect relabel(owner, path, 0, as_title("{name}'s tip")).status() == 200
   expect correct(owner, path, 1, "es").status() == 201
   expect retract(owner, path, 2).status() == 200
   expect owner.delete("{path}/recordings/1").status() == 204
@@ -1694,9 +1783,11 @@ test "each route keeps members apart" with scenarios {
   ])
 }
 
-// Shares a tip in Quechua, retells it, corrects the retelling, and retracts the wrong one.
+// Shares a tip, relabels it as Cusco Quechua, retells it, corrects the retelling, and retracts the
+// wrong one.
 fn record_a_tip(client: TestClient) {
-  path = share(client, "quz", "words")
+  path = share(client, "quy", "words")
+  expect relabel(client, path, 0, as_variety("quz")).status() == 200
   expect retell(client, path, 0, "es").status() == 201
   expect correct(client, path, 1, "es").status() == 201
   expect retract(client, path, 1).status() == 200
@@ -1763,6 +1854,10 @@ test "nobody else can tell which volunteer holds a reservation" with scenarios {
       expect give_up(outsider, path, "es").status() == 204
       record_a_tip(outsider)
     }
+
+    // A new variety goes through the tip's reservations.
+    expect retell(ana, path, 0, "quy").status() == 201
+    expect relabel(ana, path, 1, as_variety("en")).status() == 200
   })
 }
 
