@@ -8,7 +8,7 @@ data Login is Json { name: Text, password: Text }
 data Joined is Json { token: Text }
 data Languages is Json { understands: List<Text>, volunteer: Bool }
 
-pub data Recording { tip: Text, number: Int, outdated: Bool }
+pub data Recording { tip: Text, number: Int, variety: Text, title: Text?, outdated: Bool }
 pub Recording is Json
 
 pub const largest_audio = 32 << 20
@@ -39,6 +39,12 @@ pub fn join(url: Url, name: Str, understands: List<Text>) -> web.Client {
 
 pub fn upload(api: web.Client, path: Url, audio: [u8]) -> Recording {
   json.decode<Recording>(api.post(path, :bytes("audio/ogg", audio)).body)
+}
+
+pub fn relabel(api: web.Client, tip: Str, number: Int, variety: Str, title: Str) -> Recording {
+  label = json.object().put("variety", variety).put("title", title).finish()
+  request = web.Request { method: "PATCH", body: :json(label) }
+  json.decode<Recording>(api.request("/tips/{tip}/recordings/{number}", request).body)
 }
 
 // Returns the status that an upload gets, whether or not it's accepted.

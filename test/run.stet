@@ -5,7 +5,7 @@ import json { Json }
 import settings
 import unix
 import web
-import ./built { Recording, join, largest_audio, start, upload, upload_status }
+import ./built { Recording, join, largest_audio, relabel, start, upload, upload_status }
 
 data Tip is Json { recordings: List<Recording> }
 data Suggestion is Json { record_in: Text, reach: Int }
@@ -69,6 +69,16 @@ fn main() {
   if not held_by(speaker).is_empty() { panic("a full tip is still reserved") }
   if not speaker.get_json<Suggestions>("/suggestions").suggestions.is_empty() {
     panic("a full tip is suggested")
+  }
+
+  // A full tip's last recording takes the longest label, which is really on the disk.
+  (variety, title) = ("v".repeat(35), "ñ".repeat(120))
+  _ = relabel(listener, tip, 1_000, variety, title)
+  _ = exec.stop(server, :kill, 0s)
+  server = start()
+  relabelled = listener.get_json<Tip>("/tips/{tip}").recordings[1_000]
+  if relabelled != Recording { tip, number: 1_000, variety, title, outdated: false } {
+    panic("the label is lost")
   }
 
   // The correction is really on the disk.
