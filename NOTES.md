@@ -23,8 +23,8 @@
 11. I only ever hold work that I could do now: between languages that I listed, from a recording
     that's current. A reservation that has ended never comes back.
 12. Nobody else is told who holds a reservation, since that would show my languages.
-13. A reservation never refuses anyone's upload, correction, relabelling, retraction or withdrawal,
-    and never changes what a listener is served.
+13. A reservation never refuses anyone's upload, correction, retraction or withdrawal, and never
+    changes what a listener is served.
 14. Nobody else can relabel my recording.
 15. Relabelling never changes any audio or chain, never outdates a recording, and never makes one
     current again.
@@ -56,8 +56,8 @@
   stops volunteering, or no longer lists both varieties. Nothing else ends it, even if nobody needs
   the retelling any more.
 - Those endings go by the labels as they are now. So relabelling ends a reservation if it gives the
-  reserved variety to a recording that was added since, or gives the source a variety that the holder
-  doesn't list. It also does if it gives the source the reserved variety, which leaves no two
+  reserved variety to a recording that was added since, or gives the source a variety that the
+  holder doesn't list. It also does if it gives the source the reserved variety, which leaves no two
   languages to work between. No later label brings a reservation back.
 - A volunteer holds at most ten reservations. Asking again doesn't extend one, but they may give it
   up and reserve it anew, as often as they like. So enough accounts can keep work out of everyone's

@@ -36,7 +36,10 @@ curl $api/me/reservations -H "$beto"
 curl "$api/tips/$tip/recordings/0/retellings?variety=es" -H "$beto" -H "$ogg" --data-binary @retold.ogg
 curl $api/tips/$tip/closest/audio -H "$celia" -o heard.ogg
 
-# Ana corrects it, and Celia is now told that the Spanish is outdated.
+# Ana gives her recording a better title. The advice is the same, so Celia is still served Beto's.
+curl -X PATCH $api/tips/$tip/recordings/0 -H "$ana" --json '{"title": "Papa nativa"}'
+
+# Ana corrects the advice, and Celia is now told that the Spanish is outdated.
 curl "$api/tips/$tip/recordings/0/correction?variety=quz" -H "$ana" -H "$ogg" --data-binary @tip.ogg
 curl $api/tips/$tip/closest -H "$celia"
 
@@ -56,6 +59,7 @@ All but `/join`, `/login` and `/healthz` need the token. A refusal is `{"error":
 | `POST /tips` | Uploads a new tip, as its recording 0 |
 | `POST /tips/:id/recordings/:number/retellings` | Uploads a retelling made from that recording |
 | `POST /tips/:id/recordings/:number/correction` | Uploads a replacement for your recording, and outdates it and its descendants |
+| `PATCH /tips/:id/recordings/:number` | Relabels your recording, from JSON such as `{"variety": "quz", "title": "Papa"}`, and answers 200 with it |
 | `POST /tips/:id/recordings/:number/retraction` | Outdates your recording and its descendants, with nothing in its place. It has no body, answers 200 with that recording, and is safe to retry |
 | `DELETE /tips/:id/recordings/:number` | Withdraws your recording's audio and title |
 | `GET /tips?limit=&from=` | Tips, newest first, each with its latest `original` and your `closest`. A retracted tip's are outdated and null. Pass `next` as `from` |
@@ -69,6 +73,16 @@ All but `/join`, `/login` and `/healthz` need the token. A refusal is `{"error":
 
 An upload's body is the audio, with an `audio/…` Content-Type. Its query has the `variety`, such as
 `quz`, `ayr` or `es-pe`, and may have a `title`. Send an `Idempotency-Key` header to retry it safely.
+
+**Relabel when the variety or the title is wrong, and correct when the audio is.** A correction
+outdates every retelling made from the old recording. Relabelling outdates nothing, and listeners
+and suggestions go by the new variety at once. A field that's left out or null stays as it was, and
+`"title": ""` empties the title. Both have an upload's limits. A bad body gets 400, and otherwise
+the first of these that applies is the answer:
+1. 404, if there's no such tip or recording.
+2. 403 `not_yours`, if you didn't make it.
+3. 409 `outdated`.
+4. 409 `withdrawn`.
 
 **A reservation takes a retelling out of everyone's suggestions,** and the tip's others are counted
 as if it were recorded. It stops nobody from recording it anyway. A bad query gets 400, and otherwise
@@ -104,6 +118,13 @@ joins can work out which varieties that neighbor listed.
   anything but the caller's recordings and their descendants, or makes an outdated recording current
   again. These are also checked at every save.
 
+**Relabelling**
+- A tip accepts a new label just when it comes from the recording's maker, and the recording is
+  current and has its audio, however full the tip is. The fields that were given change, and nothing
+  else in the tip does, so no audio, chain or outdated mark. A refusal changes nothing.
+- No route relabels another member's recording, or one that's outdated or withdrawn. None swaps a
+  recording's audio, or changes its source, maker or time. These are also checked at every save.
+
 **Listening**
 - The recording that `…/closest` shows, and the audio that `…/closest/audio` picks, is current and in
   a variety that the listener listed, and no such recording has fewer retellings behind it. A tie
@@ -127,12 +148,12 @@ joins can work out which varieties that neighbor listed.
 - A tip has one holder at most in each variety. No route reserves in another member's name, or changes
   or removes what another holds. That's also checked at every save.
 - Whatever is held hasn't lapsed, its source is current and has its audio, and its holder volunteers
-  and lists both varieties.
+  and lists both varieties, which differ.
 - A new reservation is only granted for a retelling that has a new listener, from the volunteer's
   closest recording, and lasts as long as they asked. Asking again changes nothing.
 - `GET /me/reservations` shows all that the caller holds, and nothing else.
-- One that has ended isn't brought back by a change to its tip, or by time passing. Nor is it by its
-  holder's next list of languages, which is also checked at every save.
+- One that has ended isn't brought back by a change to its tip, or by time passing, or by its
+  holder's next list. For a new variety or a new list, that's also checked at every save.
 
 **A member's languages**
 - They make no difference to what another member gets from `GET /me/languages` or any `GET` under
@@ -149,10 +170,11 @@ takes for granted that a removed tip's id is never used again.
 
 ## What's only tested
 
-- That each handler passes on the right member and inputs, saves the change, such as a correction
-  or a retraction, and sends the answer. Random histories, in which members also leave, are compared with a plain
-  model. That also covers `GET /tips` and `GET /tips/:id`, and that tied suggestions go by the older
-  tip and then the volunteer's list.
+- That each handler passes on the right member and inputs, saves the change, such as a correction,
+  a new label or a retraction, and sends the answer. Random histories, in which members also leave,
+  are compared with a plain model. That also covers `GET /tips` and `GET /tips/:id`, the titles that
+  are shown, and that tied suggestions go by the older tip and then the volunteer's list.
+- Which refusal a relabelling gets first, and that it uses no quota and works when that's full.
 - That a reservation is granted whenever it should be, which refusal comes first, the limit of ten,
   and the order of the list. That giving it up ends it, as do a new recording in its variety and a
   full tip, and that nothing but what NOTES.md lists does. The random histories include reservations.
@@ -162,18 +184,18 @@ takes for granted that a removed tip's id is never used again.
   correction or a refusal, and that caches are told to ask before each use.
 - That a range of a recording's link is those bytes of that recording. With `If-Range` it has the
   same headers as the whole. Without, no cache may keep it, and it can't run as a page.
-- That uploads' replies give away nothing of another member's languages, that suggestions don't
-  tell which member has which list, and that nobody is told who holds a reservation. Those tests run
-  the server twice with different secrets, and compare what every route tells the others. Another
-  checks that a listed or reserved variety isn't logged, and is gone from the disk a day after its
-  member leaves.
+- That the replies to uploads and relabelling give away nothing of another member's languages, that
+  suggestions don't tell which member has which list, and that nobody is told who holds a
+  reservation. Those tests run the server twice with different secrets, and compare what every route
+  tells the others. Another checks that a listed or reserved variety isn't logged, and is gone from
+  the disk a day after its member leaves.
 - A member's quota, which the library checks at each upload. The 1 GiB is filled through the built
   program, on a machine with 2 GiB of free disk. The limit on the number of recordings is tested at
   four, and not at 100,000.
 - Sign-in, the size limits, each refusal's status and code, and the removal of a member's recordings
   when they leave.
 - That accepted recordings survive crashes, power losses and simultaneous uploads, and that a
-  correction or a retraction is saved whole or not at all, even on a full disk.
+  correction, a new label or a retraction is saved whole or not at all, even on a full disk.
 - That a retraction works when its maker's quota is full, and when the built server's memory is
   (slow/full.stet, which is run by hand). With little memory, a full server refuses to retract or
   withdraw from a very long chain. At 256 MB, it did both for one of 1,000.
@@ -196,4 +218,6 @@ three of 40 varieties, and a tenth of them volunteered.
 
 Those had no reservations. With 2,000 held, a store like the first took about 0.1 s longer, and
 reserving took 1 ms. Reserving goes through the tip's other reservations while other writes wait:
-with 4,600 on one tip of 990 retellings, which takes 460 accounts, it took 0.08 s.
+with 4,600 on one tip of 990 retellings, which takes 460 accounts, it took 0.08 s. Changing a
+recording's variety goes through them too, and there took up to 0.15 s, against 0.01 s for a title.
+That grows in proportion, and a change is given about 1 s.
