@@ -106,30 +106,33 @@ joins can work out which varieties that neighbor listed.
 
 ## What's proved
 
+A recording is *current* until it's outdated. Withdrawing it only takes away its audio and title.
+
 **Chains, corrections and retractions**
 - Every chain leads back to an original, and its count of retellings is exact.
 - A correction or a retraction marks the old recording and all of its descendants outdated, and no
   other. No current recording descends from an outdated one.
 - A tip accepts a retraction from the recording's maker and nobody else, however full it is. It adds
   nothing, and changes nothing if the recording is already outdated.
-- Only the latest original can be current. It's the only recording that can be corrected once it's
-  outdated.
+- Of a tip's originals, only the latest can be current. No outdated recording can be corrected,
+  except that one.
 - No route changes another member's languages, adds or removes audio in another's name, outdates
   anything but the caller's recordings and their descendants, or makes an outdated recording current
   again. These are also checked at every save.
 
 **Relabelling**
-- A tip accepts a new label just when it comes from the recording's maker, and the recording is
-  current and has its audio, however full the tip is. The fields that were given change, and nothing
-  else in the tip does, so no audio, chain or outdated mark. A refusal changes nothing.
+- A tip accepts a new label from the recording's maker and nobody else, however full it is. The
+  recording must be current and have its audio. A refusal changes nothing.
+- The fields that were given change, and nothing else in the tip does. So its audio, chains and
+  outdated marks stay as they were.
 - No route relabels another member's recording, or one that's outdated or withdrawn. None swaps a
   recording's audio, or changes its source, maker or time. These are also checked at every save.
 
 **Listening**
-- The recording that `…/closest` shows, and the audio that `…/closest/audio` picks, is current and in
-  a variety that the listener listed, and no such recording has fewer retellings behind it. A tie
-  goes to the variety listed first, and then to the earlier recording. They're refused only if
-  there's none.
+- `…/closest` and `…/closest/audio` pick a recording that's current, has its audio, and is in a
+  variety that the listener listed. They refuse only if there's none.
+- Of those, they pick the one with the fewest retellings behind it. A tie goes to the variety listed
+  first, and then to the earlier recording.
 - A link to a recording gives that recording's audio, unless it's withdrawn, or it's outdated and
   `even_if_outdated` wasn't asked for.
 
@@ -145,28 +148,35 @@ joins can work out which varieties that neighbor listed.
   out only if its tip has no room for it, or the list is full and nothing in it reaches fewer.
 
 **Reservations**
-- A tip has one holder at most in each variety. No route reserves in another member's name, or changes
-  or removes what another holds. That's also checked at every save.
+- A tip has one holder at most in each variety. Nobody else can reserve in your name, or take over,
+  alter or give up a reservation that you hold. That's also checked at every save. Others can still
+  end it by changing the tip, as by recording your variety, or retracting or relabelling your source.
 - Whatever is held hasn't lapsed, its source is current and has its audio, and its holder volunteers
   and lists both varieties, which differ.
 - A new reservation is only granted for a retelling that has a new listener, from the volunteer's
-  closest recording, and lasts as long as they asked. Asking again changes nothing.
+  closest recording. It's set to lapse after the time that they asked for. That it doesn't end
+  sooner without cause is only tested. Asking again changes nothing.
 - `GET /me/reservations` shows all that the caller holds, and nothing else.
-- One that has ended isn't brought back by a change to its tip, or by time passing, or by its
-  holder's next list. For a new variety or a new list, that's also checked at every save.
+- One that has ended isn't brought back by time passing, by a change to its tip, or by its holder
+  changing their languages. That's also checked whenever a recording's variety or a list changes.
 
 **A member's languages**
-- They make no difference to what another member gets from `GET /me/languages` or any `GET` under
-  `/tips`, even in a refusal. That covers the six routes listed in src/privacy.stet, and says nothing
-  of timing. Nor do they change what another member holds. That leaves out suggestions, whose counts
-  do depend on them, and so whether a retelling can be reserved.
+- Your languages make no difference to what another member gets from `GET /me/languages` or the five
+  `GET` routes under `/tips`, even in a refusal. Nor do they change which reservations others hold.
+- That says nothing of timing, suggestions or requests to reserve, and the last two can give hints.
+  Reach counts you by your languages. And if someone relabels the source of your reservation, whether
+  it ends can tell them whether you list the new variety.
 
-**Where the proofs stop.** They take the store's library at its word, and are about calls that
-return, so they don't rule out a panic, or a limit on time or memory. Those about replies end at the
-value that a handler is given to send. Of a recording that's shown, they cover its tip, number,
-variety, source, retellings and whether it's outdated. Suggestions and uploads are proved to agree
-on whether a tip has room, but how much room it has is only tested. That a reservation stays ended
-takes for granted that a removed tip's id is never used again.
+**Where the proofs stop**
+- They don't rule out a panic, or running out of time or memory. They trust the store's library, and
+  that a removed tip's id is never used again.
+- They cover working out a change or a reply. That each route then saves or sends it is only tested.
+- Of a recording that's shown, they cover its tip, number, variety, source, retellings and whether
+  it's outdated. They don't cover its title, maker, time or `audio` link.
+- Suggestions and uploads agree on whether a tip has room, but how much room it has is only tested.
+- They count someone who has left as a member until their data is deleted. Until then, that person's
+  recordings are served and their reservations are held. Deleting it is only tested, and can stall on
+  a server whose memory is full (REVIEWS.md).
 
 ## What's only tested
 
