@@ -28,11 +28,15 @@ pub fn start(variables: List<exec.EnvVar> = []) -> exec.Child {
   server
 }
 
-pub fn join(url: Url, name: Str, understands: List<Text>) -> web.Client {
+pub fn start_within(memory: Setting) -> exec.Child {
+  start([exec.EnvVar { name: "STET_MEMORY", value: memory }])
+}
+
+pub fn join(url: Url, name: Str, understands: List<Text>, volunteer: Bool = true) -> web.Client {
   var api = web.Client { site: web.site(url) }
   login = Login { name, password: "a long password" }
   api.auth = web.bearer_from_secret(api.post_json<Joined>("/join", json.encode(login)).token, url)
-  languages = json.encode(Languages { understands, volunteer: true })
+  languages = json.encode(Languages { understands, volunteer })
   _ = api.request("/me/languages", web.Request { method: "PUT", body: :json(languages) })
   api
 }
@@ -45,6 +49,12 @@ pub fn relabel(api: web.Client, tip: Str, number: Int, variety: Str, title: Str)
   label = json.object().put("variety", variety).put("title", title).finish()
   request = web.Request { method: "PATCH", body: :json(label) }
   json.decode<Recording>(api.request("/tips/{tip}/recordings/{number}", request).body)
+}
+
+// Returns the status that a request with no body gets.
+pub fn status(api: web.Client, method: Literal, path: Url) -> Int {
+  :response(response) = api.send(path, web.Request { method }) else panic("there was no response")
+  response.status
 }
 
 // Returns the status that an upload gets, whether or not it's accepted.
