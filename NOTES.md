@@ -28,6 +28,8 @@
 14. Nobody else can relabel my recording.
 15. Relabelling never changes any audio or chain, never outdates a recording, and never makes one
     current again.
+16. When I leave, my reservations end, and every recording that I could have withdrawn myself is
+    withdrawn.
 
 ## Other rules
 - Anyone may join, and every member may hear every tip. There's no moderator: only a recording's
@@ -81,8 +83,8 @@
   who wants the advice stopped retracts it first. Once they've left, or lost their password, which
   can't be reset, nobody can.
 - A withdrawn recording can't be retold, but can still be corrected or retracted.
-- A member who leaves has all of their recordings withdrawn, which can take a few seconds. A tip
-  with no audio left is removed, so it can then only be shared anew, and not corrected or retracted.
+- A tip with no audio left is removed, so it can then only be shared anew, and not corrected or
+  retracted.
 - Audio is stored as it was sent, and isn't checked to be sound. It's 1 byte to 32 MiB, and a title
   is at most 120 characters. Its Content-Type is kept without parameters, such as `;rate=8000`.
 - A member may store 1 GiB, in 100,000 recordings. Outdated ones count until they're withdrawn. Past

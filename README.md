@@ -102,6 +102,12 @@ unless the `Range` comes with an `If-Range` that names it.
 anyone may join and volunteer. A stranger who compares their suggestions before and after a neighbor
 joins can work out which varieties that neighbor listed.
 
+**Leaving ends your reservations at once, and withdraws your recordings within 30 seconds.** The
+exception is a tip that the server has no room to change, such as a very long chain when its memory
+is full. Your recordings in that tip are served until there's room. It's tried again every ten
+seconds, and holds up neither your other tips nor anyone else's leaving. The log says how many are
+waiting, and a restart with a larger `STET_MEMORY` makes room.
+
 **Withdrawing or leaving doesn't stop a tip's retellings.** To stop the advice, retract it first.
 
 ## What's proved
@@ -174,9 +180,7 @@ A recording is *current* until it's outdated. Withdrawing it only takes away its
 - Of a recording that's shown, they cover its tip, number, variety, source, retellings and whether
   it's outdated. They don't cover its title, maker, time or `audio` link.
 - Suggestions and uploads agree on whether a tip has room, but how much room it has is only tested.
-- They count someone who has left as a member until their data is deleted. Until then, that person's
-  recordings are served and their reservations are held. Deleting it is only tested, and can stall on
-  a server whose memory is full (REVIEWS.md).
+- They count the recordings of someone who has left until those are withdrawn, which is only tested.
 
 ## What's only tested
 
@@ -202,8 +206,9 @@ A recording is *current* until it's outdated. Withdrawing it only takes away its
 - A member's quota, which the library checks at each upload. The 1 GiB is filled through the built
   program, on a machine with 2 GiB of free disk. The limit on the number of recordings is tested at
   four, and not at 100,000.
-- Sign-in, the size limits, each refusal's status and code, and the removal of a member's recordings
-  when they leave.
+- Sign-in, the size limits, and each refusal's status and code.
+- That a leaver's recordings are withdrawn in time, despite crashes, and if an earlier build left that
+  undone. Scripts try it on a full server of 64 MB, against what can be withdrawn there by hand.
 - That accepted recordings survive crashes, power losses and simultaneous uploads, and that a
   correction, a new label or a retraction is saved whole or not at all, even on a full disk.
 - That a retraction works when its maker's quota is full, and when the built server's memory is

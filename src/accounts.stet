@@ -3,7 +3,9 @@ import json { Json }
 import server/account
 import server/http { Anyone, NoLimit, Request, Response, SignedIn }
 import server/members
+import server/rules
 import server/verbs { Verbs }
+import ./leaving
 import ./profile { Profile, Varieties }
 import ./state { database, State }
 
@@ -18,12 +20,6 @@ pub fn add_routes(edit router: http.Router<Text>) {
     group.write("POST /login", log_in)
     group.write("DELETE /me", leave)
   })
-
-  // A member may have too many recordings to withdraw in one change, so this works in batches.
-  database.background(
-    edit router,
-    operator => members.clean_up_removed(operator, database, State.remove_member),
-  )
 }
 
 // server/members limits the rate of these two itself.
@@ -42,7 +38,14 @@ fn log_out(caller: SignedIn<Text>, request: Request) -> Response {
 // Ten minutes after logging in, a member has to send their password to do this.
 fn leave(caller: SignedIn<Text>, request: Request) -> Response {
   password = account.password_if_sent(request)
-  members.delete_account(request, caller, password, database, password_grace: 600s)
+  members.confirm_caller(request, caller, password, database, grace: 600s)
+
+  // Removing the account makes room for the job, which a full server might refuse by itself.
+  database.write(request, rules.caller(caller).ignore_idempotency_key(), (state, tx) => {
+    leaving.begin(edit state, edit tx)
+    members.remove_account(edit tx, caller.id, members.as_self(), database)
+    http.empty(204)
+  })
 }
 
 pub data Languages { understands: Varieties, volunteer: Bool = false }

@@ -10,6 +10,7 @@ import server/http
 import server/members
 import server/saved_state
 import ./accounts
+import ./leaving
 import ./listening
 import ./privacy
 import ./recording
@@ -19,6 +20,7 @@ import ./volunteering
 
 fn add_routes(edit router: http.Router<Text>) {
   accounts.add_routes(edit router)
+  leaving.add_jobs(edit router)
   listening.add_routes(edit router)
   recording.add_routes(edit router)
   reserving.add_routes(edit router)

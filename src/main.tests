@@ -5,6 +5,7 @@ import tasks
 import time
 import server/access_test { Customer }
 import server/request_search
+import server/rules
 import server/scenarios {
   Reply, TestClient, anonymous, as_user, becomes_true, checkpoint, count_files_containing, day,
   kill, move_clock, power_loss, start, wait,
@@ -414,6 +415,90 @@ test "when a member leaves, their voice goes, and so does each tip that nobody r
     }
 
     expect beto.get("{paths[44]}/closest/audio").body == "in Spanish"
+  })
+}
+
+// Each run has a different fault, as for a correction.
+test "whatever fails, a member who leaves either stays with their voice, or goes with it"
+    with scenarios {
+  set_time_limit(120s)
+  with_server(() => {
+    (ana, beto) = (sign_up("ana"), member("beto", ["es"]))
+    (alone, retold) = (share(ana, "quz", "words"), share(ana, "quz", "more words"))
+    expect retell(beto, retold, 0, "es").status() == 201
+    reply = simulate(() => {
+      left = ana.delete("/me")
+      wait(2s)
+      left
+    })
+
+    wait(30s)
+    if ana.get("/me/languages").status() == 200 {
+      expect reply.end is not :status(204)
+      expect beto.get("{alone}/recordings/0/audio").body == "words"
+      return
+    }
+
+    expect beto.get(alone).status() == 404
+    expect beto.get("{retold}/recordings/0/audio").status() == 410
+    expect beto.get("{retold}/closest/audio").body == "retold"
+  })
+}
+
+// Removes Ana's account and nothing else, as earlier builds did, and then serves.
+fn serve_without_ana() -> u8 {
+  remove_ana() catch e { panic("Ana wasn't removed: {e}") }
+  main()
+}
+
+fn remove_ana() {
+  with saved_state.Store = database.open() {
+    if database.members().by_name("ana") is some(ana) {
+      database.change(rules.no_caller(), (_, tx) => {
+        members.remove_account(edit tx, ana.id, members.allowed_by_app(), database)
+      })
+    }
+
+    database.close()
+  }
+}
+
+test "a leaving that an earlier build didn't finish is finished" with scenarios {
+  scenarios.run(serve_without_ana, () => {
+    (ana, _) = (member("ana", ["quz", "es"], volunteer: true), member("celia", ["es"]))
+    beto = member("beto", ["quz", "es"], volunteer: true)
+    path = share(ana, "quz", "words")
+    work = share(beto, "quz", "more words")
+    expect reserve(ana, work, 0, "es").status() == 201
+    kill()
+    start([])
+
+    wait(30s)
+    expect beto.get(path).status() == 404 and reserve(beto, work, 0, "es").status() == 201
+  })
+}
+
+test "two members who leave at once both go, and a retelling that races them is kept or refused"
+    with scenarios {
+  with_server(() => {
+    Village { ana, beto, celia, dani, path, .. } = village()
+    outcomes = simulate(only: [], () => tasks.map_index(3, i => outcome_in(match i {
+      0 => ana.delete("/me")
+      1 => beto.delete("/me")
+      else => retell(dani, path, 1, "es", "just in time")
+    })))
+
+    wait(30s)
+    for number in 0..3 {
+      played = celia.get("{path}/recordings/{number}/audio")
+      expect outcome_in(played) == if number < 2 { "410 withdrawn" } else { "200" }
+    }
+
+    if outcomes == ["204", "204", "201"] {
+      expect celia.get("{path}/closest/audio").body == "just in time"
+    } else {
+      expect outcomes == ["204", "204", "409 withdrawn"]
+    }
   })
 }
 
@@ -1426,7 +1511,6 @@ test "a reservation ends for good when its holder drops a variety, stops volunte
     expect refusal_in(reserve(beto, path, 0, "es")) == "409 reserved"
 
     expect flor.delete("/me").status() == 204
-    wait(5s)
     expect reserve(beto, path, 0, "es").status() == 201
   })
 }

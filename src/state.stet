@@ -181,30 +181,22 @@ pub fn State.keep_unless_silent(edit self, id: Str, take edited: Tip) {
   if edited.has_audio() { @tips.put(id, edited) } else { @tips.remove(id) }
 }
 
-// A tip's row can be large, and other writers wait for each change.
-const tips_per_removal = 20
+// Deletes the profile and the reservations of a member who has left. It reads no tip, so it needs
+// little memory. Their recordings are left to leaving.stet.
+pub fn State.remove_member(edit self, member: Str) {
+  claim @profiles.row(member) is none
+  claim every work: Work { @reservations.row(work)?.holder != member }
 
-// Deletes some of a removed member's data, and returns whether there's more. The library calls it
-// as that member.
-pub fn State.remove_member(edit self, edit tx: Tx, _member: Str) -> Bool {
   // A new table won't compile until it's listed here.
   State { profiles: _, tips: _, reservations: _ } = self
-  @profiles.remove(tx.user_id)
-  @remove_reservations(@reserved_by(tx.user_id))
-
-  batch = @tips.all_with_key(it => it.voices, tx.user_id).limit(tips_per_removal).to_list()
-  for (id, saved) in batch {
-    var edited = saved
-    edited.withdraw_all_by(tx.user_id)
-    @keep_unless_silent(id, edited)
-  }
-
-  @tips.count_by(it => it.voices, tx.user_id) > 0
+  @profiles.remove(member)
+  @remove_reservations(@reserved_by(member))
 }
 
 pub State is saved_state.Stored {
   keeps_members = true
   keeps_files = true
+  keeps_jobs = true
 
   fn rules(before: State, after: State, edit tx: Tx) {
     // A new table won't compile until it's listed here.
@@ -232,10 +224,11 @@ pub State is saved_state.Stored {
     )
     proved require kept_own_corrections
 
+    // The holder is asked about first, so that dropping your own needs no room to read its tip.
     own_reservations = reservations.all_changes(
       before.reservations,
-      (work, _, now) => (now is none or now?.holder == tx.user_id)
-        and (before.held(work, tx.now) is not some(taken) or taken.holder == tx.user_id),
+      (work, was, now) => (now is none or now?.holder == tx.user_id)
+        and (was?.holder == tx.user_id or before.held(work, tx.now) is none),
     )
     kept_own_reservations = tx.keeps_rule(
       "a member reserves only for themselves, and leaves what others hold",

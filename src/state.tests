@@ -20,9 +20,9 @@ test "a member changes only their own profile" {
 }
 
 test "a removed member's profile is deleted, and nobody else's is" {
-  var state = State {}, tx = saved_state.fake_tx("ana", Moment.epoch())
+  var state = State {}
   for member in ["ana", "beto"] { state.profiles.put(member, Profile {}) }
-  expect not state.remove_member(edit tx, "ana")
+  state.remove_member("ana")
   expect state.profiles.all().keys() == ["beto"]
 }
 
@@ -166,8 +166,8 @@ test "a new variety brings back no reservation that has ended" {
 }
 
 test "a removed member's reservations are deleted, and nobody else's are" {
-  var state = with_reservation(), tx = saved_state.fake_tx("beto", Moment.epoch())
+  var state = with_reservation()
   state.reservations.put(("tip", "ayr"), reserved_by("gil"))
-  expect not state.remove_member(edit tx, "beto")
+  state.remove_member("beto")
   expect state.reservations.all().keys() == [("tip", "ayr")]
 }

@@ -95,7 +95,11 @@ pub fn village(url: Url, longest: Int, usual: Int, title: Str) -> Village {
 pub fn Village.see_ana_leave(self, retold: [Text]) -> MonotonicTime {
   leave(@ana)
   left = Clock.monotonic()
-  in_time(left, "a leaver's tip is still there", () => status(@dani, "GET", "/tips/{@tips[0]}") == 404)
+  in_time(
+    left,
+    "a leaver's tip is still there",
+    () => status(@dani, "GET", "/tips/{@tips[0]}") == 404,
+  )
   for tip in retold {
     in_time(left, "a leaver's recording is still served", () => audio_status(@dani, tip) == 410)
   }
