@@ -1842,6 +1842,87 @@ test "a reservation outlasts any other label, and shows its source's new one" wi
   })
 }
 
+data Town {
+  ana: TestClient,
+  beto: TestClient,
+  flor: TestClient,
+  celia: TestClient,
+  dani: TestClient,
+  path: Text,
+}
+
+// Ana's tip has only recording 0. She, Beto and Flor volunteer, and Celia and Dani need Spanish.
+fn town() -> Town {
+  ana = member("ana", ["quz", "es"], volunteer: true)
+  Town {
+    ana,
+    beto: member("beto", ["quz", "es"], volunteer: true),
+    flor: member("flor", ["quz", "es"], volunteer: true),
+    celia: member("celia", ["es"]),
+    dani: member("dani", ["es"]),
+    path: share(ana, "quz", "0123456789"),
+  }
+}
+
+fn served(client: TestClient, path: Str) -> Int { client.get("{path}/closest").int_at("number") }
+
+test "a corrected retelling keeps its listeners" with scenarios {
+  with_server(() => {
+    Town { beto, celia, dani, path, .. } = town()
+    for client in [beto, dani] { expect retell(client, path, 0, "es").status() == 201 }
+    expect correct(beto, path, 1, "es").int_at("number") == 3 and served(celia, path) == 3
+    expect correct(beto, path, 3, "es").int_at("number") == 4 and served(celia, path) == 4
+    kill()
+    start([])
+    expect served(celia, path) == 4
+
+    // It's the source of a suggestion too.
+    (gil, _) = (member("gil", ["es", "ayr"], volunteer: true), member("eva", ["ayr"]))
+    expect asked_of(gil) == ["4 to ayr: 1 = 1 + 0"]
+    expect refusal_in(reserve(gil, path, 2, "ayr")) == "409 not_suggested"
+    expect reserve(gil, path, 4, "ayr").status() == 201
+
+    expect retract(beto, path, 4).status() == 200 and served(celia, path) == 2
+  })
+}
+
+test "a new variety, or a correction of what was withdrawn, joins the back of the line"
+    with scenarios {
+  with_server(() => {
+    Town { beto, flor, celia, dani, path, .. } = town()
+    expect retell(dani, path, 0, "zz").status() == 201
+    expect retell(beto, path, 0, "es").status() == 201
+    expect relabel(dani, path, 1, as_variety("es")).status() == 200 and served(celia, path) == 2
+
+    expect retell(flor, path, 0, "es").int_at("number") == 3
+    expect beto.delete("{path}/recordings/2").status() == 204 and served(celia, path) == 1
+    expect correct(beto, path, 2, "es").int_at("number") == 4
+    expect relabel(dani, path, 1, `{"variety": "es", "title": "Papa"}`).status() == 200
+    expect served(celia, path) == 1
+
+    for variety in ["zz", "es"] {
+      expect relabel(dani, path, 1, as_variety(variety)).status() == 200
+    }
+
+    expect served(celia, path) == 3
+  })
+}
+
+test "fewer retellings come before the line, and a correction in a new variety joins its back"
+    with scenarios {
+  with_server(() => {
+    Town { ana, beto, celia, dani, path, .. } = town()
+    expect retell(dani, path, 0, "zz").status() == 201
+    expect retell(beto, path, 1, "es").status() == 201
+    expect relabel(dani, path, 1, as_variety("es")).status() == 200 and served(celia, path) == 1
+
+    other = share(ana, "quz", "0123456789")
+    expect retell(dani, other, 0, "zz").status() == 201
+    expect retell(beto, other, 0, "es").status() == 201
+    expect correct(dani, other, 1, "es").int_at("number") == 3 and served(celia, other) == 2
+  })
+}
+
 // The next two tests find each route by themselves, starting from the requests that this sends.
 fn set_up_customer(name: Str) -> Customer {
   (owner, spare) = (member(name, ["quz", "ayr"], volunteer: true), log_in(name))
