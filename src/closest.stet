@@ -1,6 +1,6 @@
 // Which of a tip's recordings a member is served.
 import ./profile { Variety }
-import ./tip { Recording, Tip }
+import ./tip { Label, Recording, Tip, Upload }
 
 // Returns the number of the recording with the fewest retellings among those that the listener
 // understands. A tie goes to the variety that they listed first, and then to the earlier recording.
@@ -47,4 +47,45 @@ fn is_closer(one: Recording, other: Recording, understands: [Variety]) -> Bool {
 
 fn preference(understands: [Variety], variety: Variety) -> Int {
   understands.find(variety) else panic("only recordings that the listener understands are compared")
+}
+
+// Nothing calls these two. They prove that the recording that a listener is served keeps them when
+// another is relabelled or corrected, unless it's outdated or loses to something that's not a tie.
+pub fn relabelling_takes_no_listener(
+  edit tip: Tip,
+  understands: [Variety],
+  number: Int,
+  member: Str,
+  label: Label,
+) {
+  claim if closest(old tip, understands) is some(served) and served != number {
+    loses_no_tie(tip, understands, served)
+  }
+
+  tip.relabel(number, member, label)
+}
+
+pub fn correcting_takes_no_listener(
+  edit tip: Tip,
+  understands: [Variety],
+  number: Int,
+  upload: Upload,
+) {
+  claim if closest(old tip, understands) is some(served)
+      and not tip.recordings[served].is_outdated {
+    loses_no_tie(tip, understands, served)
+  }
+
+  _ = tip.correct(number, upload)
+}
+
+// No other recording of its variety, that's equally close, is served in place of `mine`.
+spec fn loses_no_tie(tip: Tip, understands: [Variety], mine: Int) -> Bool {
+  every number, other in tip.recordings {
+    if is_closest(tip, understands, number)
+        and other.variety == tip.recordings[mine].variety
+        and other.retellings == tip.recordings[mine].retellings {
+      number == mine
+    }
+  }
 }

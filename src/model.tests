@@ -12,6 +12,7 @@ pub data Voice {
   is_corrected: Bool = false,
   is_retracted: Bool = false,
   is_withdrawn: Bool = false,
+  ticket: Int = 0,  // The lowest is at the front of the line.
 }
 
 // A brief one lasts an hour, and any other outlasts the test.
@@ -24,7 +25,17 @@ pub data Hold {
   added_since: List<Int> = [],  // The recordings that its tip has gained.
 }
 
-pub data Model { people: List<Person>, tips: List<List<Voice>> = [], holds: List<Hold> = [] }
+pub data Model {
+  people: List<Person>,
+  tips: List<List<Voice>> = [],
+  holds: List<Hold> = [],
+  last_ticket: Int = 0,
+}
+
+fn Model.take_ticket(edit self) -> Int {
+  @last_ticket += 1
+  @last_ticket
+}
 
 // A recording, its source, and so on back to an original.
 fn chain(voices: [Voice], number: Int) -> List<Voice> {
@@ -48,9 +59,11 @@ pub fn latest_original(voices: [Voice]) -> Int {
 pub fn is_gone(voices: [Voice]) -> Bool { voices.all(voice => voice.is_withdrawn) }
 
 pub fn served(voices: [Voice], person: Person) -> Int? {
+  line = List.filled_by(voices.size, number => number).sorted_by(number => voices[number].ticket)
   for length in 1..=voices.size {
     for language in person.languages {
-      for number, voice in voices {
+      for number in line {
+        voice = voices[number]
         is_usable = not voice.is_withdrawn and not is_outdated(voices, number)
         if is_usable and voice.language == language and chain(voices, number).size == length {
           return number
@@ -121,7 +134,8 @@ pub fn Model.retell(edit self, tip: Int, source: Int, voice: Voice) -> Int {
   edit voices = @tips[tip]
   if is_gone(voices) { return 404 }
   if is_outdated(voices, source) or voices[source].is_withdrawn { return 409 }
-  @add(tip, Voice { ..voice, source })
+  ticket = @take_ticket()
+  @add(tip, Voice { ..voice, source, ticket })
   201
 }
 
@@ -131,7 +145,10 @@ pub fn Model.correct(edit self, tip: Int, number: Int, voice: Voice) -> Int {
   if voices[number].by != voice.by { return 403 }
   if is_outdated(voices, number) and number != latest_original(voices) { return 409 }
   voices[number].is_corrected = true
-  @add(tip, Voice { ..voice, source: voices[number].source })
+  replaced = copy voices[number]
+  takes_its_place = replaced.language == voice.language and not replaced.is_withdrawn
+  ticket = if takes_its_place { replaced.ticket } else { @take_ticket() }
+  @add(tip, Voice { ..voice, source: replaced.source, ticket })
   201
 }
 
@@ -165,8 +182,13 @@ pub fn Model.relabel(
   if voices[number].by != by { return "403 not_yours" }
   if is_outdated(voices, number) { return "409 outdated" }
   if voices[number].is_withdrawn { return "409 withdrawn" }
-  if language is some(given) { voices[number].language = given }
   if title is some(given) { voices[number].title = given }
+  if language is some(given) and given != voices[number].language {
+    voices[number].language = given
+    ticket = @take_ticket()
+    @tips[tip][number].ticket = ticket
+  }
+
   "200"
 }
 
