@@ -30,6 +30,8 @@
     current again.
 16. When I leave, my reservations end, and every recording that I could have withdrawn myself is
     withdrawn.
+17. Nobody can get ahead of my equally close recording in its variety by relabelling or correcting
+    one that wasn't already ahead of it there.
 
 ## Other rules
 - Anyone may join, and every member may hear every tip. There's no moderator: only a recording's
@@ -40,8 +42,6 @@
 - Varieties match exactly. Someone who lists only `quz` (Cusco Quechua) isn't served `quy` (Ayacucho
   Quechua), and can list both.
 - A member's list limits what they're asked and served, and not what they may upload or relabel.
-- Among equally close recordings, the variety that the listener listed first wins, and then the
-  earlier recording.
 - A new listener is a member who can't be served the tip now. That includes volunteers, and those
   who only have an outdated version. It leaves out those who list a variety that's reserved for the
   tip, as if that were already recorded.

@@ -74,6 +74,14 @@ All but `/join`, `/login` and `/healthz` need the token. A refusal is `{"error":
 An upload's body is the audio, with an `audio/…` Content-Type. Its query has the `variety`, such as
 `quz`, `ayr` or `es-pe`, and may have a `title`. Send an `Idempotency-Key` header to retry it safely.
 
+**The closest recording has the fewest retellings,** then the variety that you listed first, and then
+the best place in its tip's line. That goes for a suggestion's source too.
+- A new recording joins the back of the line. So does one whose variety is changed, even back to what
+  it was.
+- A correction takes the place of the recording that it replaces, if that has the same variety and
+  still has its audio. Any other correction joins the back.
+- Nothing else moves a recording. Those saved before there was a line stand in order of number.
+
 **Relabel when the variety or the title is wrong, and correct when the audio is.** A correction
 outdates every retelling made from the old recording. Relabelling outdates nothing, and listeners
 and suggestions go by the new variety at once. A field that's left out or null stays as it was, and

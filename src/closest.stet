@@ -3,7 +3,7 @@ import ./profile { Variety }
 import ./tip { Label, Recording, Tip, Upload }
 
 // Returns the number of the recording with the fewest retellings among those that the listener
-// understands. A tie goes to the variety that they listed first, and then to the earlier recording.
+// understands. A tie goes to the variety that they listed first, and then by the tip's line.
 pub fn closest(tip: Tip, understands: [Variety]) -> Size? {
   claim (result is none)
     == every recording in tip.recordings { not can_follow(understands, recording) }
@@ -12,7 +12,7 @@ pub fn closest(tip: Tip, understands: [Variety]) -> Size? {
   var best: Size? = none
   for number, recording in tip.recordings {
     if not recording.is_playable() or not understands.has(recording.variety) { continue }
-    if best is some(leader) and not is_closer(recording, tip.recordings[leader], understands) {
+    if best is some(leader) and rank(tip, leader, understands) <= rank(tip, number, understands) {
       continue
     }
 
@@ -30,8 +30,8 @@ pub spec fn is_closest(tip: Tip, understands: [Variety], number: Int) -> Bool {
   chosen = tip.recordings.get(number) else return false
   can_follow(understands, chosen) and every at, other in tip.recordings {
     if can_follow(understands, other) {
-      (chosen.retellings, place_in(understands, chosen), number)
-        <= (other.retellings, place_in(understands, other), at)
+      (chosen.retellings, place_in(understands, chosen), chosen.turn(number), number)
+        <= (other.retellings, place_in(understands, other), other.turn(at), at)
     }
   }
 }
@@ -40,9 +40,10 @@ spec fn place_in(understands: [Variety], recording: Recording) -> Int {
   understands.find(recording.variety) else understands.size
 }
 
-fn is_closer(one: Recording, other: Recording, understands: [Variety]) -> Bool {
-  if one.retellings != other.retellings { return one.retellings < other.retellings }
-  preference(understands, one.variety) < preference(understands, other.variety)
+// The lowest is served.
+fn rank(tip: Tip, number: Int, understands: [Variety]) -> (Int, Int, Int) {
+  recording = tip.recordings[number]
+  (recording.retellings, preference(understands, recording.variety), recording.turn(number))
 }
 
 fn preference(understands: [Variety], variety: Variety) -> Int {

@@ -2,7 +2,7 @@ import random
 import ./model { Model, Person, Voice }
 import ./samples { spoken }
 
-test "fewer retellings win, then the variety listed first, then the earlier recording" {
+test "fewer retellings win, then the variety listed first, then the front of the line" {
   var tip = Tip(spoken("ana", "quz"))
   for (source, variety) in [(0, "es"), (1, "ayr"), (0, "quy"), (0, "es"), (0, "ayr")] {
     _ = tip.retell(source, spoken("beto", variety))

@@ -4,7 +4,7 @@ import server/saved_state { Tx }
 import server/store
 import ./profile { Profile, Variety }
 import ./reservation { Reservation }
-import ./tip { Recording, Tip }
+import ./tip { Recording, Tip, back_of_line }
 
 // `voices` finds the tips that hold a member's audio.
 pub data TipIndexes { voices: store.Index<Text> }
@@ -210,6 +210,10 @@ pub State is saved_state.Stored {
     kept_chains_stay = tx.keeps_rule("a recording keeps its place, and stays outdated", chains_stay)
     proved require kept_chains_stay
 
+    line_stays = tips.all_changes(before.tips, (_, was, now) => keeps_line(was, now))
+    kept_line_stays = tx.keeps_rule("no recording jumps the line", line_stays)
+    proved require kept_line_stays
+
     own_voice =
       tips.all_changes(before.tips, (_, was, now) => changes_only_own_voice(was, now, tx.user_id))
     kept_own_voice =
@@ -268,6 +272,35 @@ fn keeps_place(was: Recording, now: Recording) -> Bool {
     and now.made == was.made
     and now.source == was.source
     and (now.is_outdated or not was.is_outdated)
+}
+
+// A recording keeps its turn for as long as it keeps its variety. Otherwise it joins the back, as a
+// new one does unless it's a correction that takes over a turn.
+fn keeps_line(was: Tip?, now: Tip?) -> Bool {
+  (some(before), some(after)) = (was, now) else return true
+  back = back_of_line(before.recordings)
+  every number, later in after.recordings {
+    turn = later.turn(number)
+    match before.recordings.get(number) {
+      some(earlier) => if earlier.variety == later.variety {
+        turn == earlier.turn(number)
+      } else {
+        turn >= back
+      }
+      none => turn >= back or any at, replaced in before.recordings {
+        replaced.turn(at) == turn
+          and may_hand_over(replaced, later)
+          and after.recordings.get(at)?.is_outdated == true
+      }
+    }
+  }
+}
+
+fn may_hand_over(replaced: Recording, correction: Recording) -> Bool {
+  replaced.note is not none
+    and replaced.by == correction.by
+    and replaced.variety == correction.variety
+    and replaced.source == correction.source
 }
 
 fn changes_only_own_voice(was: Tip?, now: Tip?, member: Str) -> Bool {

@@ -89,9 +89,31 @@ test "a withdrawn recording keeps its variety" {
 
 test "an outdated recording stays outdated" {
   var corrected = retold_tip(), revived = retold_tip()
-  _ = corrected.correct(1, spoken("beto", "es"))
-  _ = revived.retell(0, spoken("beto", "es"))
+  _ = corrected.correct(1, spoken("beto", "ayr"))
+  _ = revived.retell(0, spoken("beto", "ayr"))
   expect not may_replace("beto", corrected, revived)
+}
+
+test "no recording jumps the line" {
+  // Beto's second retelling is then at the back, whether it's new or newly in Spanish.
+  var was = retold_tip()
+  _ = was.retell(0, spoken("beto", "ayr"))
+  var relabelled = was, always_spanish = retold_tip(), there_and_back = was
+  relabelled.relabel(2, "beto", Label { variety: "es" })
+  _ = always_spanish.retell(0, spoken("beto", "es"))
+  expect may_replace("beto", was, relabelled) and not may_replace("beto", was, always_spanish)
+
+  // Nothing but a new variety moves one.
+  for variety in ["quy", "es"] { there_and_back.relabel(1, "beto", Label { variety }) }
+  expect not may_replace("beto", was, there_and_back)
+
+  // A correction takes no turn from a recording that was withdrawn.
+  var withdrawn = retold_tip(), corrected = retold_tip()
+  _ = corrected.correct(1, spoken("beto", "es"))
+  withdrawn.withdraw(1, "beto")
+  corrected.withdraw(1, "beto")
+  expect may_replace("beto", retold_tip(), corrected)
+    and not may_replace("beto", withdrawn, corrected)
 }
 
 test "a member adds and withdraws only their own voice" {
@@ -110,8 +132,8 @@ test "a member adds and withdraws only their own voice" {
 test "a member outdates only what descends from their own recording" {
   // These two differ only in whether Beto's first retelling is outdated.
   var current = retold_tip(), corrected = retold_tip()
-  _ = current.retell(0, spoken("beto", "es"))
-  _ = corrected.correct(1, spoken("beto", "es"))
+  _ = current.retell(0, spoken("beto", "ayr"))
+  _ = corrected.correct(1, spoken("beto", "ayr"))
   expect may_replace("beto", current, corrected) and not may_replace("celia", current, corrected)
 }
 
@@ -159,8 +181,9 @@ test "a new list brings back no reservation that has ended" {
 
 test "a new variety brings back no reservation that has ended" {
   var before = with_reservation()
-  restored = before.tip("tip")
-  before.tips.put("tip", Tip(Upload { ..spoken("ana", "quz"), variety: "quy" }))
+  var restored = Tip(Upload { ..spoken("ana", "quz"), variety: "quy" })
+  before.tips.put("tip", restored)
+  restored.relabel(0, "ana", Label { variety: "quz" })
   expect not is_allowed(before, "ana", state => state.tips.put("tip", restored))
   expect is_allowed(before, "ana", state => state.save_relabelled("tip", restored, Moment.epoch()))
 }

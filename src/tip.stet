@@ -23,6 +23,24 @@ pub data Recording {
   source: Size?,  // The number of the recording that it was made from. An original has none.
   retellings: Size,  // How many steps it is from an original.
   is_outdated: Bool = false,  // It was corrected or retracted, or descends from one that was.
+  // Read this with `turn`. It's none if it was saved before there was a line.
+  in_line: Size? = none,
+}
+
+// Where the recording `number` stands in its tip's line, which settles ties. The front is lowest.
+pub fn Recording.turn(self, number: Int) -> Int { @in_line else number }
+
+// A turn that's behind all of these recordings.
+pub fn back_of_line(recordings: [Recording]) -> Size {
+  claim is_behind_all(result, recordings)
+
+  var back = 0
+  for number, recording in recordings { back = max(back, recording.turn(number) + 1) }
+  Size(back)
+}
+
+pub spec fn is_behind_all(turn: Int, recordings: [Recording]) -> Bool {
+  every number, recording in recordings { recording.turn(number) < turn }
 }
 
 pub fn Recording.is_playable(self) -> Bool { not @is_outdated and @note is not none }
@@ -68,7 +86,7 @@ const max_retellings_per_member = 100
 pub fn Tip.new(upload: Upload) -> Tip {
   claim result.recordings.size == 1 and holds(result.recordings[0], upload, none)
 
-  Tip { recordings: [upload.as_recording(source: none, retellings: 0)] }
+  Tip { recordings: [upload.as_recording(source: none, retellings: 0, turn: 0)] }
 }
 
 spec fn holds(recording: Recording, upload: Upload, source: Size?) -> Bool {
@@ -79,8 +97,16 @@ spec fn holds(recording: Recording, upload: Upload, source: Size?) -> Bool {
     and not recording.is_outdated
 }
 
-fn Upload.as_recording(self, source: Size?, retellings: Size) -> Recording {
-  Recording { by: @by, variety: @variety, made: @made, note: @note, source, retellings }
+fn Upload.as_recording(self, source: Size?, retellings: Size, turn: Size) -> Recording {
+  Recording {
+    by: @by,
+    variety: @variety,
+    made: @made,
+    note: @note,
+    source,
+    retellings,
+    in_line: turn,
+  }
 }
 
 // The number of the speaker's latest recording of the tip. It's current unless they retracted it.
@@ -117,10 +143,12 @@ pub fn Tip.retell(edit self, source: Int, upload: Upload) -> Size {
       and @recordings.size == result + 1
       and identical(@recordings[..result], old @recordings)
       and holds(@recordings[result], upload, Size.of(source))
+      and is_behind_all(@recordings[result].turn(result), old @recordings)
   }
 
   if @refusal_to_retell(source, upload.by) is some(refusal) { fail refusal }
-  @recordings.push(upload.as_recording(Size(source), @recordings[source].retellings + 1))
+  retellings = @recordings[source].retellings + 1
+  @recordings.push(upload.as_recording(Size(source), retellings, back_of_line(@recordings)))
   @recordings.size - 1
 }
 
@@ -161,6 +189,16 @@ pub fn Tip.correct(edit self, number: Int, upload: Upload) -> Size {
       and holds(@recordings[result], upload, before[number].source)
   }
 
+  // It also takes its place in line, if that has the same variety and still has its audio.
+  claim if succeeds {
+    turn = @recordings[result].turn(result)
+    if before[number].variety == upload.variety and before[number].note is not none {
+      turn == before[number].turn(number)
+    } else {
+      is_behind_all(turn, before)
+    }
+  }
+
   // The old recording and all of its descendants are marked, and nothing else changes.
   claim if succeeds {
     every at in 0..before.size {
@@ -169,7 +207,10 @@ pub fn Tip.correct(edit self, number: Int, upload: Upload) -> Size {
   }
 
   if @refusal_to_correct(number, upload.by) is some(refusal) { fail refusal }
-  replacement = upload.as_recording(@recordings[number].source, @recordings[number].retellings)
+  replaced = @recordings[number]
+  keeps_turn = replaced.variety == upload.variety and replaced.note is not none
+  turn = if keeps_turn { Size(replaced.turn(number)) } else { back_of_line(@recordings) }
+  replacement = upload.as_recording(replaced.source, replaced.retellings, turn)
   mark_outdated(edit @recordings, number)
   @recordings.push(replacement)
   @recordings.size - 1
@@ -244,7 +285,8 @@ fn mark_outdated(edit recordings: List<Recording>, root: Int) {
   }
 }
 
-// Changes a recording's variety or title. The advice is the same, so nothing is outdated.
+// Changes a recording's variety or title. The advice is the same, so nothing is outdated. A new
+// variety sends it to the back of the line.
 pub fn Tip.relabel(edit self, number: Int, member: Str, label: Label) {
   spec before = old @recordings
   claim succeeds
@@ -256,7 +298,10 @@ pub fn Tip.relabel(edit self, number: Int, member: Str, label: Label) {
   claim @recordings.size == before.size
   claim if succeeds {
     every at, was in before {
-      identical(@recordings[at], if at == number { after_relabelling(was, label) } else { was })
+      identical(
+        @recordings[at],
+        if at == number { after_relabelling(was, label, back_of_line(before)) } else { was },
+      )
     }
   }
 
@@ -264,15 +309,21 @@ pub fn Tip.relabel(edit self, number: Int, member: Str, label: Label) {
   if recording.by != member { fail Refusal.not_yours }
   if recording.is_outdated { fail Refusal.outdated }
   var note = recording.note else fail Refusal.withdrawn
+  back = back_of_line(@recordings)
   if label.title is some(title) { note.title = title }
   @recordings[number].note = note
-  if label.variety is some(variety) { @recordings[number].variety = variety }
+  if label.variety is some(variety) and variety != @recordings[number].variety {
+    @recordings[number].in_line = back
+    @recordings[number].variety = variety
+  }
 }
 
-spec fn after_relabelling(recording: Recording, label: Label) -> Recording {
+spec fn after_relabelling(recording: Recording, label: Label, back: Size) -> Recording {
+  variety = label.variety else recording.variety
   Recording {
     ..recording,
-    variety: label.variety else recording.variety,
+    variety,
+    in_line: if variety == recording.variety { recording.in_line } else { back },
     note: recording.note.map(note => VoiceNote { ..note, title: label.title else note.title }),
   }
 }
