@@ -1923,6 +1923,41 @@ test "fewer retellings come before the line, and a correction in a new variety j
   })
 }
 
+test "any new variety for its source ends a reservation, whatever its holder lists" with scenarios {
+  also_listed: List<Text> = each([], ["ayr"])
+  with_server(() => {
+    Town { ana, beto, path, .. } = town()
+    expect list_languages(beto, also_listed + ["quz", "es"], volunteer: true).status() == 200
+    expect reserve(beto, path, 0, "es").status() == 201
+    for label in [as_title("Papa"), as_variety("quz")] {
+      expect relabel(ana, path, 0, label).status() == 200 and held_by(beto) == [(path, "0 to es")]
+    }
+
+    for variety in ["ayr", "quz"] {
+      expect relabel(ana, path, 0, as_variety(variety)).status() == 200 and held_by(beto) == []
+    }
+
+    expect reserve(ana, path, 0, "es").status() == 201
+    expect give_up(ana, path, "es").status() == 204 and reserve(beto, path, 0, "es").status() == 201
+  })
+}
+
+test "a reservation ends for good when an older recording is given its variety" with scenarios {
+  with_server(() => {
+    Town { beto, flor, celia, dani, path, .. } = town()
+    expect retell(dani, path, 0, "es-pe").status() == 201
+    expect reserve(beto, path, 0, "es").status() == 201
+    expect relabel(dani, path, 1, as_variety("es")).status() == 200
+    expect served(celia, path) == 1 and held_by(beto) == []
+
+    expect relabel(dani, path, 1, as_variety("es-pe")).status() == 200 and held_by(beto) == []
+    kill()
+    start([])
+    expect held_by(beto) == [] and asked_of(beto) == ["0 to es: 2 = 2 + 0"]
+    expect reserve(flor, path, 0, "es").status() == 201
+  })
+}
+
 // The next two tests find each route by themselves, starting from the requests that this sends.
 fn set_up_customer(name: Str) -> Customer {
   (owner, spare) = (member(name, ["quz", "ayr"], volunteer: true), log_in(name))
