@@ -627,7 +627,7 @@ fn take_reserving_step(
       language,
     }
   } else if kind >= 12 and rng.choice(plain.holds) is some(taken) {
-    hold = Hold { ..taken, by: if rng.below(3) == 0 { taken.by } else { by }, added_since: [] }
+    hold = Hold { ..taken, by: if rng.below(3) == 0 { taken.by } else { by } }
   }
 
   (client, path) = (clients[hold.by], paths[hold.tip])

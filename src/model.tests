@@ -16,14 +16,7 @@ pub data Voice {
 }
 
 // A brief one lasts an hour, and any other outlasts the test.
-pub data Hold {
-  by: Int,
-  tip: Int,
-  source: Int,
-  language: Text,
-  is_brief: Bool,
-  added_since: List<Int> = [],  // The recordings that its tip has gained.
-}
+pub data Hold { by: Int, tip: Int, source: Int, language: Text, is_brief: Bool }
 
 pub data Model {
   people: List<Person>,
@@ -122,10 +115,7 @@ pub fn Model.leave(edit self, who: Int) {
 }
 
 fn Model.add(edit self, tip: Int, voice: Voice) {
-  for edit hold in @holds {
-    if hold.tip == tip { hold.added_since.push(@tips[tip].size) }
-  }
-
+  @holds.retain(hold => hold.tip != tip or hold.language != voice.language)
   @tips[tip].push(voice)
 }
 
@@ -187,6 +177,7 @@ pub fn Model.relabel(
     voices[number].language = given
     ticket = @take_ticket()
     @tips[tip][number].ticket = ticket
+    @holds.retain(hold => hold.tip != tip or (hold.source != number and hold.language != given))
   }
 
   "200"
@@ -201,8 +192,6 @@ pub fn Model.end_holds(edit self) {
       and holder.volunteers
       and holder.languages.has(hold.language)
       and holder.languages.has(voices[hold.source].language)
-      and voices[hold.source].language != hold.language
-      and not hold.added_since.any(number => voices[number].language == hold.language)
   })
 }
 

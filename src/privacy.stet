@@ -7,7 +7,7 @@ import ./listening { Playback, TipPage, Wanted }
 import ./profile { Profile }
 import ./reserving { holds }
 import ./state { State, Work }
-import ./tip { VoiceNote }
+import ./tip { Tip, VoiceNote }
 import ./views { RecordingView, TipView }
 
 // The other GET routes that read the stored data, with their inputs. Add a case for each new one.
@@ -79,4 +79,23 @@ pub fn keeps_what_others_hold(
   }
 
   if viewer != other { state.save_profile(other, listed, now) }
+}
+
+// Two stores have the same tips and the same reservation, and may have any lists of languages. A
+// new label ends it in both or in neither.
+pub fn labels_ignore_languages(
+  edit one: State,
+  edit other: State,
+  work: Work,
+  id: Str,
+  edited: Tip,
+  now: Moment,
+) {
+  proved require identical(one.tips, other.tips)
+  proved require one.reservations.row(work) == other.reservations.row(work)
+  proved require one.is_held(work, now), other.is_held(work, now)
+  claim one.is_held(work, now) == other.is_held(work, now)
+
+  one.save_relabelled(id, edited, now)
+  other.save_relabelled(id, edited, now)
 }

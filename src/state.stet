@@ -134,6 +134,15 @@ pub fn State.save_profile(edit self, member: Str, take listed: Profile, now: Mom
 }
 
 pub fn State.save_relabelled(edit self, id: Str, take edited: Tip, now: Moment) {
+  spec before = old self
+
+  // Nobody goes on holding a variety that a recording has just been given.
+  claim every number, later in edited.recordings {
+    if before.recording_at(id, number) is some(earlier) and earlier.variety != later.variety {
+      not @is_held((id, later.variety), now)
+    }
+  }
+
   // The new variety mustn't bring back what the old one ended.
   if not keeps_varieties(@tips.get(id), edited) { @remove_reservations(@ended_in(id, now)) }
   @tips.put(id, edited)
