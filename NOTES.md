@@ -1,9 +1,8 @@
 # Notes
 
 ## Open questions
-- Should a reservation end when a recording that's older than it is relabelled into its variety? For
-  now it doesn't, unless that's its source, since nothing was added to the tip and nothing else ends
-  one. So its holder may go on to record a retelling that the tip already has.
+- Should a reservation end for a label that was changed before labels ended reservations? For now it
+  doesn't, since the old label isn't kept. Such a reservation lapses within a week.
 
 ## Rules that must always hold
 1. I'm served a tip in a variety that I listed, with the fewest retellings behind it.
@@ -32,6 +31,7 @@
     withdrawn.
 17. Nobody can get ahead of my equally close recording in its variety by relabelling or correcting
     one that wasn't already ahead of it there.
+18. Whether a new label ends my reservation never depends on my languages.
 
 ## Other rules
 - Anyone may join, and every member may hear every tip. There's no moderator: only a recording's
@@ -53,14 +53,11 @@
   reserved, several volunteers may be asked for it.
 - A reservation is never a source. It keeps its own source, even if a closer one appears.
 - A reservation ends when its time is up, which runs while the server is stopped; when its holder
-  gives it up or leaves; when anyone adds a recording in its variety to the tip; when its source is
-  outdated or withdrawn; when the tip has no room for its holder's retelling; or when its holder
-  stops volunteering, or no longer lists both varieties. Nothing else ends it, even if nobody needs
-  the retelling any more.
-- Those endings go by the labels as they are now. So relabelling ends a reservation if it gives the
-  reserved variety to a recording that was added since, or gives the source a variety that the
-  holder doesn't list. It also does if it gives the source the reserved variety, which leaves no two
-  languages to work between. No later label brings a reservation back.
+  gives it up or leaves; when anyone adds a recording in its variety to the tip, or relabels one into
+  it, however old; when its source is outdated, withdrawn or given another variety; when the tip has
+  no room for its holder's retelling; or when its holder stops volunteering, or no longer lists both
+  varieties. Nothing else ends it, even if nobody needs the retelling any more. A new title doesn't,
+  and nor does a label that repeats the variety. Its holder may reserve again.
 - A volunteer holds at most ten reservations. Asking again doesn't extend one, but they may give it
   up and reserve it anew, as often as they like. So enough accounts can keep work out of everyone's
   suggestions, though anyone may still record it.

@@ -1823,22 +1823,18 @@ test "a reservation that a new recording ended stays so when that's relabelled" 
   })
 }
 
-test "a reservation outlasts any other label, and shows its source's new one" with scenarios {
+test "a reservation outlasts any other label, and shows its source's new title" with scenarios {
   with_server(() => {
     District { ana, beto, flor, path, .. } = district()
-    expect list_languages(beto, ["quz", "quy", "es"], volunteer: true).status() == 200
     expect retell(flor, path, 0, "es-pe").status() == 201
     until = reserve(beto, path, 0, "es").text_at("until")
-    for label in [as_title("Papa"), as_variety("quy")] {
+    expect relabel(flor, path, 1, as_variety("quy")).status() == 200
+    for label in [as_title("Papa"), as_variety("quz")] {
       relabelled = relabel(ana, path, 0, label)
       held = beto.get("/me/reservations")
       expect held.json_at("reservations.0.source") == relabelled.body
       expect held.text_at("reservations.0.until") == until
     }
-
-    // This recording is older than the reservation (NOTES.md's open question).
-    expect relabel(flor, path, 1, as_variety("es")).status() == 200
-    expect held_by(beto) == [(path, "0 to es")]
   })
 }
 

@@ -13,7 +13,7 @@ pub data Reservation {
 //
 // This is worked out each time, so that most changes to a tip needn't look at its reservations. A
 // tip only grows, and never restores a recording, so only a new variety could undo an ending there.
-// `State.save_relabelled` sees to that.
+// `State.save_relabelled` sees to that, and removes those that the new variety ends.
 pub fn Reservation.is_held(self, variety: Variety, tip: Tip, listed: Profile, now: Moment) -> Bool {
   now < @until
     and tip.refusal_to_retell(@source, @holder) is none
@@ -23,5 +23,16 @@ pub fn Reservation.is_held(self, variety: Variety, tip: Tip, listed: Profile, no
     and tip.recordings[@source].variety != variety
     and every number in @next_number..tip.recordings.size {
       tip.recordings[number].variety != variety
+    }
+}
+
+// Whether changing its tip from `was` to `now` gives its source another variety, or gives any
+// recording the reserved one. That mustn't depend on its holder's languages.
+pub fn Reservation.is_ended_by_label(self, variety: Variety, was: Tip, now: Tip) -> Bool {
+  now.recordings.get(@source)?.variety != was.recordings.get(@source)?.variety
+    or any number, earlier in was.recordings {
+      now.recordings.get(number) is some(later)
+        and later.variety == variety
+        and earlier.variety != variety
     }
 }

@@ -50,7 +50,8 @@ test "a reservation ends with its source, and with no other recording" {
   expect outlasts(tip => { _ = tip.retract(2, "flor") })
 }
 
-test "a reservation ends unless its source's new variety is another that its holder lists" {
+// Earlier builds kept a reservation when its source was relabelled, and left this to end it.
+test "a saved reservation has ended unless its source's variety is another that its holder lists" {
   var tip = retold_tip()
   tip.relabel(1, "dani", Label { variety: "quy" })
   expect not is_kept(tip) and is_kept(tip, volunteer(["quy", "es"]))

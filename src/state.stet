@@ -143,19 +143,29 @@ pub fn State.save_relabelled(edit self, id: Str, take edited: Tip, now: Moment) 
     }
   }
 
-  // The new variety mustn't bring back what the old one ended.
-  if not keeps_varieties(@tips.get(id), edited) { @remove_reservations(@ended_in(id, now)) }
+  // The new variety mustn't bring back what the old one ended, so those go too.
+  if not keeps_varieties(@tips.get(id), edited) { @remove_reservations(@ended_in(id, edited, now)) }
   @tips.put(id, edited)
 }
 
-// The reservations of a tip that have ended, and are still saved.
-fn State.ended_in(self, id: Str, now: Moment) -> List<Work> {
+// The saved reservations of a tip that have ended, or that the labels in `edited` would end.
+fn State.ended_in(self, id: Str, edited: Tip, now: Moment) -> List<Work> {
   claim every work: Work {
     result.has(work)
-      == (work.0 == id and @reservations.row(work) is not none and not @is_held(work, now))
+      == (work.0 == id
+        and @reservations.row(work) is not none
+        and (@label_ends(work, edited) or not @is_held(work, now)))
   }
 
-  @reservations.all().under(id).keys().filter(work => @held(work, now) is none)
+  @reservations.all()
+    .under(id)
+    .keys()
+    .filter(work => @label_ends(work, edited) or @held(work, now) is none)
+}
+
+fn State.label_ends(self, work: Work, edited: Tip) -> Bool {
+  saved = @reservations.get(work) else return false
+  @tips.read(work.0, tip => saved.is_ended_by_label(work.1, tip, edited)) == true
 }
 
 // Claims read the tables through these, so that they share no slip with the code above.
@@ -241,10 +251,12 @@ pub State is saved_state.Stored {
     own_reservations = reservations.all_changes(
       before.reservations,
       (work, was, now) => (now is none or now?.holder == tx.user_id)
-        and (was?.holder == tx.user_id or before.held(work, tx.now) is none),
+        and (was?.holder == tx.user_id
+          or tips.read(work.0, edited => before.label_ends(work, edited)) == true
+          or before.held(work, tx.now) is none),
     )
     kept_own_reservations = tx.keeps_rule(
-      "a member reserves only for themselves, and leaves what others hold",
+      "a member reserves only for themselves, and leaves what others hold unless a label ends it",
       own_reservations,
     )
     proved require kept_own_reservations
@@ -261,10 +273,13 @@ pub State is saved_state.Stored {
     stay_ended = tips.all_changes(
       before.tips,
       (id, was, now) => keeps_varieties(was, now)
-        or before.ended_in(id, tx.now).all(work => not reservations.has(work)),
+        or (now is some(edited)
+          and before.ended_in(id, edited, tx.now).all(work => not reservations.has(work))),
     )
-    kept_stay_ended =
-      tx.keeps_rule("a new variety brings back no reservation that has ended", stay_ended)
+    kept_stay_ended = tx.keeps_rule(
+      "a new variety ends the reservations that it bears on, and brings back none",
+      stay_ended,
+    )
     proved require kept_stay_ended
   }
 }

@@ -188,6 +188,21 @@ test "a new variety brings back no reservation that has ended" {
   expect is_allowed(before, "ana", state => state.save_relabelled("tip", restored, Moment.epoch()))
 }
 
+test "a new variety ends the reservations that it bears on, and no others" {
+  (number, variety, ends) = each((0, "ayr", true), (1, "es", true), (1, "ayr", false))
+  var before = with_reservation(), edited = Tip(spoken("ana", "quz"))
+  _ = edited.retell(0, spoken("ana", "es-pe"))
+  before.tips.put("tip", edited)
+  before.profiles.put("beto", volunteer(["quz", "ayr", "es"]))
+  edited.relabel(number, "ana", Label { variety: Variety(variety) })
+
+  expect is_allowed(before, "ana", state => state.tips.put("tip", edited)) == not ends
+  expect ends == is_allowed(before, "ana", state => {
+    state.tips.put("tip", edited)
+    state.reservations.remove(spanish)
+  })
+}
+
 test "a removed member's reservations are deleted, and nobody else's are" {
   var state = with_reservation()
   state.reservations.put(("tip", "ayr"), reserved_by("gil"))
