@@ -62,8 +62,8 @@ fn withdraw_all(operator: Operator, member: Str) {
     last = batch.last() else break
 
     // There may be room for each tip by itself, though not for all of them together.
-    if not try_withdrawing(operator, member, batch) and batch.size > 1 {
-      for id in batch { _ = try_withdrawing(operator, member, [id]) }
+    if not try_withdrawing(operator, member, batch[0], last) and batch.size > 1 {
+      for id in batch { _ = try_withdrawing(operator, member, id, id) }
     }
   }
 
@@ -73,20 +73,16 @@ fn withdraw_all(operator: Operator, member: Str) {
   }
 }
 
-// Withdraws the member's recordings from these tips in one change, and returns whether that's
+// Withdraws the member's recordings from a range of tips in one change, and returns whether that's
 // saved. Running out of memory ends only the change.
-fn try_withdrawing(operator: Operator, member: Str, ids: [Text]) -> Bool {
+fn try_withdrawing(operator: Operator, member: Str, first: Str, last: Str) -> Bool {
   tasks.isolated(() => database.change(rules.no_caller(), (state, tx) => {
     if tx.members.get(member) is not none { panic("only a member who has left has this job") }
     tx.act_for(operator, member)
     tx.allow_when_full()
-    for id in ids {
-      var edited = state.tips.get(id) else continue
-      edited.withdraw_all_by(tx.user_id)
-      state.keep_unless_silent(id, edited)
-    }
+    state.withdraw_between(tx.user_id, first, last)
   })) catch reason {
-    Log.line("couldn't withdraw a leaver's recordings from {ids.size} tips: {reason}")
+    Log.line("couldn't withdraw a leaver's recordings from tips {first} to {last}: {reason}")
     return false
   }
 

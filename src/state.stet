@@ -4,7 +4,7 @@ import server/saved_state { Tx }
 import server/store
 import ./profile { Profile, Variety }
 import ./reservation { Reservation }
-import ./tip { Recording, Tip, back_of_line }
+import ./tip { Recording, Tip, is_behind_all }
 
 // `voices` finds the tips that hold a member's audio.
 pub data TipIndexes { voices: store.Index<Text> }
@@ -136,6 +136,28 @@ pub fn State.save_profile(edit self, member: Str, take listed: Profile, now: Mom
 pub fn State.save_relabelled(edit self, id: Str, take edited: Tip, now: Moment) {
   spec before = old self
 
+  // A reservation is removed if a label ends it, and otherwise only if it had ended already.
+  claim identical(@profiles, before.profiles)
+  claim @tips.row(id) == edited and @tips.differs_only_at(before.tips, id)
+  claim every work: Work {
+    if before.is_held(work, now) {
+      @reservations.row(work)
+        == if work.0 == id and before.label_ends(work, edited) {
+          none
+        } else {
+          before.reservations.row(work)
+        }
+    }
+  }
+
+  // Nobody goes on holding work from a source whose variety has just changed.
+  claim every variety: Variety {
+    if @is_held((id, variety), now) and @reservations.row((id, variety)) is some(saved) {
+      before.recording_at(id, saved.source) is not some(source)
+        or source.variety == edited.recordings.get(saved.source)?.variety
+    }
+  }
+
   // Nobody goes on holding a variety that a recording has just been given.
   claim every number, later in edited.recordings {
     if before.recording_at(id, number) is some(earlier) and earlier.variety != later.variety {
@@ -198,6 +220,16 @@ spec fn State.could_do(self, member: Str, work: Work, source: Int) -> Bool {
 // Saves a tip after a withdrawal, or removes it if none of its audio is left.
 pub fn State.keep_unless_silent(edit self, id: Str, take edited: Tip) {
   if edited.has_audio() { @tips.put(id, edited) } else { @tips.remove(id) }
+}
+
+// Withdraws a member's recordings from the tips whose ids go from `first` through `last`.
+pub fn State.withdraw_between(edit self, member: Str, first: Str, last: Str) {
+  batch = @tips.all_with_key(it => it.voices, member).from(first).through(last).to_list()
+  for (id, saved) in take batch {
+    var edited = saved
+    edited.withdraw_all_by(member)
+    @keep_unless_silent(id, edited)
+  }
 }
 
 // Deletes the profile and the reservations of a member who has left. It reads no tip, so it needs
@@ -302,16 +334,15 @@ fn keeps_place(was: Recording, now: Recording) -> Bool {
 // new one does unless it's a correction that takes over a turn.
 fn keeps_line(was: Tip?, now: Tip?) -> Bool {
   (some(before), some(after)) = (was, now) else return true
-  back = back_of_line(before.recordings)
   every number, later in after.recordings {
     turn = later.turn(number)
     match before.recordings.get(number) {
       some(earlier) => if earlier.variety == later.variety {
         turn == earlier.turn(number)
       } else {
-        turn >= back
+        is_behind_all(turn, before.recordings)
       }
-      none => turn >= back or any at, replaced in before.recordings {
+      none => is_behind_all(turn, before.recordings) or any at, replaced in before.recordings {
         replaced.turn(at) == turn
           and may_hand_over(replaced, later)
           and after.recordings.get(at)?.is_outdated == true

@@ -31,7 +31,7 @@ pub data Recording {
 pub fn Recording.turn(self, number: Int) -> Int { @in_line else number }
 
 // A turn that's behind all of these recordings.
-pub fn back_of_line(recordings: [Recording]) -> Size {
+fn back_of_line(recordings: [Recording]) -> Size {
   claim is_behind_all(result, recordings)
 
   var back = 0
@@ -39,7 +39,7 @@ pub fn back_of_line(recordings: [Recording]) -> Size {
   Size(back)
 }
 
-pub spec fn is_behind_all(turn: Int, recordings: [Recording]) -> Bool {
+pub fn is_behind_all(turn: Int, recordings: [Recording]) -> Bool {
   every number, recording in recordings { recording.turn(number) < turn }
 }
 
