@@ -137,8 +137,8 @@ A recording is *current* until it's outdated. Withdrawing it only takes away its
 **Relabelling**
 - A tip accepts a new label from the recording's maker and nobody else, however full it is. The
   recording must be current and have its audio. A refusal changes nothing.
-- The fields that were given change, and nothing else in the tip does. So its audio, chains and
-  outdated marks stay as they were.
+- The fields that were given change, and a new variety sends the recording to the back of the line.
+  Nothing else in the tip changes, so its audio, chains and outdated marks stay as they were.
 - No route relabels another member's recording, or one that's outdated or withdrawn. None swaps a
   recording's audio, or changes its source, maker or time. These are also checked at every save.
 
@@ -146,7 +146,12 @@ A recording is *current* until it's outdated. Withdrawing it only takes away its
 - `…/closest` and `…/closest/audio` pick a recording that's current, has its audio, and is in a
   variety that the listener listed. They refuse only if there's none.
 - Of those, they pick the one with the fewest retellings behind it. A tie goes to the variety listed
-  first, and then to the earlier recording.
+  first, and then by the line.
+- A retelling or a correction gets the place in line that's described above. No route moves a
+  recording unless its variety changes, or puts one anywhere but the back, unless it replaces its
+  maker's own in the same variety. That's also checked at every save.
+- A recording that someone is served doesn't lose them to an equally close one in its variety when
+  another recording is relabelled or corrected.
 - A link to a recording gives that recording's audio, unless it's withdrawn, or it's outdated and
   `even_if_outdated` wasn't asked for.
 
@@ -165,6 +170,8 @@ A recording is *current* until it's outdated. Withdrawing it only takes away its
 - A tip has one holder at most in each variety. Nobody else can reserve in your name, or take over,
   alter or give up a reservation that you hold. That's also checked at every save. Others can still
   end it by changing the tip, as by recording your variety, or retracting or relabelling your source.
+- A reservation ends when its source's variety changes, or any recording of its tip is relabelled into
+  its own. That's also checked at every save.
 - Whatever is held hasn't lapsed, its source is current and has its audio, and its holder volunteers
   and lists both varieties, which differ.
 - A new reservation is only granted for a retelling that has a new listener, from the volunteer's
@@ -177,9 +184,9 @@ A recording is *current* until it's outdated. Withdrawing it only takes away its
 **A member's languages**
 - Your languages make no difference to what another member gets from `GET /me/languages` or the five
   `GET` routes under `/tips`, even in a refusal. Nor do they change which reservations others hold.
-- That says nothing of timing, suggestions or requests to reserve, and the last two can give hints.
-  Reach counts you by your languages. And if someone relabels the source of your reservation, whether
-  it ends can tell them whether you list the new variety.
+- Whether a new label ends a reservation doesn't depend on anyone's languages.
+- That says nothing of timing, suggestions or requests to reserve, and the last two can give hints,
+  since reach counts you by your languages.
 
 **Where the proofs stop**
 - They don't rule out a panic, or running out of time or memory. They trust the store's library, and
@@ -189,6 +196,7 @@ A recording is *current* until it's outdated. Withdrawing it only takes away its
   it's outdated. They don't cover its title, maker, time or `audio` link.
 - Suggestions and uploads agree on whether a tip has room, but how much room it has is only tested.
 - They count the recordings of someone who has left until those are withdrawn, which is only tested.
+  So is that leaving deletes their list and their reservations.
 
 ## What's only tested
 
@@ -196,6 +204,8 @@ A recording is *current* until it's outdated. Withdrawing it only takes away its
   a new label or a retraction, and sends the answer. Random histories, in which members also leave,
   are compared with a plain model. That also covers `GET /tips` and `GET /tips/:id`, the titles that
   are shown, and that tied suggestions go by the older tip and then the volunteer's list.
+- That the correction of the recording that a listener is served is then served to them, if it takes
+  its place in line.
 - Which refusal a relabelling gets first, and that it uses no quota and works when that's full.
 - That a reservation is granted whenever it should be, which refusal comes first, the limit of ten,
   and the order of the list. That giving it up ends it, as do a new recording in its variety and a
@@ -244,3 +254,8 @@ reserving took 1 ms. Reserving goes through the tip's other reservations while o
 with 4,600 on one tip of 990 retellings, which takes 460 accounts, it took 0.08 s. Changing a
 recording's variety goes through them too, and there took up to 0.15 s, against 0.01 s for a title.
 That grows in proportion, and a change is given about 1 s.
+
+## How long leaving takes
+
+A member with 100,000 tips, which is the most allowed, had them all withdrawn in about 8 s. Another
+who left meanwhile waited 0.1 s. These were timed by hand too.
