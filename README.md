@@ -151,7 +151,7 @@ A recording is *current* until it's outdated. Withdrawing it only takes away its
   recording unless its variety changes, or puts one anywhere but the back, unless it replaces its
   maker's own in the same variety. That's also checked at every save.
 - A recording that someone is served doesn't lose them to an equally close one in its variety when
-  another recording is relabelled or corrected.
+  another recording is relabelled, or is corrected without outdating it.
 - A link to a recording gives that recording's audio, unless it's withdrawn, or it's outdated and
   `even_if_outdated` wasn't asked for.
 
