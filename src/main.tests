@@ -7,88 +7,18 @@ import server/access_test { Customer }
 import server/request_search
 import server/rules
 import server/scenarios {
-  Reply, TestClient, anonymous, as_user, becomes_true, checkpoint, count_files_containing, day,
-  kill, move_clock, power_loss, start, wait,
+  Reply, TestClient, anonymous, becomes_true, checkpoint, count_files_containing, day, kill,
+  move_clock, power_loss, start, wait,
 }
 import server/two_worlds
 import ./model { Hold, Model, Person, Voice }
+import ./scenes/client {
+  as_title, as_variety, asked_of, correct, give_up, held_by, is_over_quota, label_of,
+  list_languages, log_in, member, outcome_in, outdated, refusal_in, relabel, reserve, retell,
+  retract, served, share, sign_up, suggested_to, upload,
+}
 
 fn with_server(scene: fn()) { scenarios.run(main, scene) }
-
-fn sign_up(name: Str) -> TestClient {
-  as_user(name).with_login(anonymous().post("/join", "name={name}&password={name}+password", :form))
-}
-
-fn log_in(name: Str) -> TestClient {
-  as_user(name)
-    .with_login(anonymous().post("/login", "name={name}&password={name}+password", :form))
-}
-
-fn list_languages(client: TestClient, understands: List<Text>, volunteer: Bool = false) -> Reply {
-  body = json.object().put("understands", understands).put("volunteer", volunteer).finish()
-  client.put("/me/languages", body)
-}
-
-fn member(name: Str, understands: List<Text>, volunteer: Bool = false) -> TestClient {
-  client = sign_up(name)
-  expect list_languages(client, understands, volunteer).status() == 200
-  client
-}
-
-fn upload(client: TestClient, path: Str, audio: Str) -> Reply {
-  client.with_header("content-type", "audio/ogg").call_with_bytes("POST", path, audio)
-}
-
-// Shares a new tip, and returns its path.
-fn share(client: TestClient, variety: Str, audio: Str) -> Text {
-  "/tips/{upload(client, "/tips?variety={variety}", audio).text_at("tip")}"
-}
-
-fn retell(
-  client: TestClient,
-  path: Str,
-  source: Int,
-  variety: Str,
-  audio: Str = "retold",
-) -> Reply {
-  upload(client, "{path}/recordings/{source}/retellings?variety={variety}", audio)
-}
-
-fn correct(
-  client: TestClient,
-  path: Str,
-  number: Int,
-  variety: Str,
-  audio: Str = "corrected",
-) -> Reply {
-  upload(client, "{path}/recordings/{number}/correction?variety={variety}", audio)
-}
-
-fn retract(client: TestClient, path: Str, number: Int) -> Reply {
-  client.call_with_bytes("POST", "{path}/recordings/{number}/retraction", "")
-}
-
-// The numbers of a tip's outdated recordings.
-fn outdated(client: TestClient, path: Str) -> List<Int> {
-  shown = client.get(path)
-  List
-    .filled_by(shown.int_at("recordings.size"), number => number)
-    .filter(number => shown.json_at("recordings.{number}.outdated") == "true")
-}
-
-// For each suggestion, its tip's path and "source to variety: reach = direct + two-step".
-fn suggested_to(client: TestClient, limit: Int) -> List<(Text, Text)> {
-  reply = client.get("/suggestions?limit={limit}")
-  List.filled_by(reply.int_at("suggestions.size"), i => {
-    at = "suggestions.{i}"
-    task = "{reply.int_at("{at}.source.number")} to {reply.text_at("{at}.record_in")}"
-    parts = "{reply.int_at("{at}.direct")} + {reply.int_at("{at}.two_step")}"
-    path = "/tips/{reply.text_at("{at}.source.tip")}"
-    (path, "{task}: {reply.int_at("{at}.reach")} = {parts}")
-  })
-}
-
-fn asked_of(client: TestClient) -> List<Text> { suggested_to(client, 20).map(((_, line)) => line) }
 
 test "a member's languages are their own, and survive a crash" with scenarios {
   with_server(() => {
@@ -677,10 +607,6 @@ fn take_relabelling_step(
   }
 }
 
-fn outcome_in(reply: Reply) -> Text {
-  if reply.status() < 400 { "{reply.status()}" } else { refusal_in(reply) }
-}
-
 fn choose_languages(client: TestClient, edit rng: random.Rng) -> Person {
   var languages = copy few_varieties
   rng.shuffle(edit languages)
@@ -832,10 +758,6 @@ fn serve_small_quota() -> u8 {
   0
 }
 
-fn is_over_quota(reply: Reply) -> Bool {
-  reply.status() == 403 and reply.text_at("error") == "over_quota"
-}
-
 test "every kind of upload counts against its maker's quota, and nobody else's" with scenarios {
   with_small_quota(() => {
     (ana, beto) = (sign_up("ana"), sign_up("beto"))
@@ -920,8 +842,6 @@ fn village() -> Village {
     and retell(dani, path, 1, "ayr").status() == 201
   Village { ana, beto, celia, dani, eva, path }
 }
-
-fn refusal_in(reply: Reply) -> Text { "{reply.status()} {reply.text_at("error")}" }
 
 fn expect_all_retracted(people: Village) {
   Village { ana, beto, celia, dani, eva, path } = people
@@ -1259,35 +1179,6 @@ fn district() -> District {
   }
 }
 
-fn reserve(
-  client: TestClient,
-  path: Str,
-  source: Int,
-  variety: Str,
-  seconds: Int? = none,
-) -> Reply {
-  lasting = if seconds is some(given) { "&seconds={given}" } else { "" }
-  client.call_with_bytes(
-    "POST",
-    "{path}/recordings/{source}/reservation?variety={variety}{lasting}",
-    "",
-  )
-}
-
-fn give_up(client: TestClient, path: Str, variety: Str) -> Reply {
-  client.delete("/me/reservations/{path.trim_prefix("/tips/")}/{variety}")
-}
-
-// For each of a member's reservations, its tip's path and "source to variety".
-fn held_by(client: TestClient) -> List<(Text, Text)> {
-  reply = client.get("/me/reservations")
-  List.filled_by(reply.int_at("reservations.size"), i => {
-    at = "reservations.{i}"
-    task = "{reply.int_at("{at}.source.number")} to {reply.text_at("{at}.record_in")}"
-    ("/tips/{reply.text_at("{at}.source.tip")}", task)
-  })
-}
-
 // How long a reservation has left, to the second, by the clock of the server that sent it.
 fn seconds_left(reply: Reply) -> Int {
   until = time.parse(reply.text_at("until")) else panic("it isn't a time")
@@ -1530,20 +1421,6 @@ test "a reservation's time runs while the server is stopped, and no clock brings
     move_clock(-30m)
     expect held_by(beto) == [] and held_by(gil) == [(path, "0 to ayr")]
   })
-}
-
-fn relabel(client: TestClient, path: Str, number: Int, label: Str) -> Reply {
-  client.patch("{path}/recordings/{number}", label)
-}
-
-fn as_variety(variety: Str) -> Text { json.object().put("variety", variety).finish() }
-
-fn as_title(title: Str) -> Text { json.object().put("title", title).finish() }
-
-// A recording's variety, and its title as JSON.
-fn label_of(client: TestClient, path: Str, number: Int) -> Text {
-  (shown, at) = (client.get(path), "recordings.{number}")
-  "{shown.text_at("{at}.variety")} {shown.json_at("{at}.title")}"
 }
 
 // Ana shared her tip as quy by mistake, with the title Ppa, and has now relabelled it as quz.
@@ -1859,8 +1736,6 @@ fn town() -> Town {
     path: share(ana, "quz", "0123456789"),
   }
 }
-
-fn served(client: TestClient, path: Str) -> Int { client.get("{path}/closest").int_at("number") }
 
 test "a corrected retelling keeps its listeners" with scenarios {
   with_server(() => {
