@@ -17,6 +17,9 @@ import ./scenes/client {
   list_languages, log_in, member, outcome_in, outdated, refusal_in, relabel, reserve, retell,
   retract, served, share, sign_up, suggested_to, upload,
 }
+import ./scenes/village {
+  Village, asked_at_first, asked_of_all, with_new_tip, with_relabelled_tip, with_retold_tip,
+}
 
 fn with_server(scene: fn()) { scenarios.run(main, scene) }
 
@@ -411,7 +414,11 @@ test "a leaving that an earlier build didn't finish is finished" with scenarios 
 test "two members who leave at once both go, and a retelling that races them is kept or refused"
     with scenarios {
   with_server(() => {
-    Village { ana, beto, celia, dani, path, .. } = village()
+    (ana, beto) = (member("ana", ["quz"]), member("beto", ["quz", "es"], volunteer: true))
+    (celia, dani) = (member("celia", ["es"]), sign_up("dani"))
+    path = share(ana, "quz", "words")
+    expect retell(beto, path, 0, "es").status() == 201
+    expect retell(dani, path, 1, "ayr").status() == 201
     outcomes = simulate(only: [], () => tasks.map_index(3, i => outcome_in(match i {
       0 => ana.delete("/me")
       1 => beto.delete("/me")
@@ -823,28 +830,8 @@ test "uploads at the same time can't add up to more than the quota" with scenari
   })
 }
 
-data Village {
-  ana: TestClient,
-  beto: TestClient,
-  celia: TestClient,
-  dani: TestClient,
-  eva: TestClient,
-  path: Text,
-}
-
-// Ana's tip is recording 0. Beto retold that in Spanish as 1, and Dani retold 1 in Aymara as 2.
-fn village() -> Village {
-  (ana, celia, eva) = (member("ana", ["quz"]), member("celia", ["es"]), member("eva", ["ayr"]))
-  beto = member("beto", ["quz", "es"], volunteer: true)
-  dani = member("dani", ["es", "ayr"], volunteer: true)
-  path = share(ana, "quz", "0123456789")
-  expect retell(beto, path, 0, "es").status() == 201
-    and retell(dani, path, 1, "ayr").status() == 201
-  Village { ana, beto, celia, dani, eva, path }
-}
-
 fn expect_all_retracted(people: Village) {
-  Village { ana, beto, celia, dani, eva, path } = people
+  Village { ana, beto, celia, dani, eva, path, .. } = people
   expect ana.get(path).int_at("recordings.size") == 3 and outdated(ana, path) == [0, 1, 2]
   for client in [ana, beto, celia, dani, eva] {
     expect refusal_in(client.get("{path}/closest")) == "404 outdated"
@@ -862,7 +849,7 @@ fn expect_all_retracted(people: Village) {
 test "a speaker whose quota is full can retract a tip, and correct it once there's room"
     with scenarios {
   with_small_quota(() => {
-    people = village()
+    people = with_retold_tip()
     Village { ana, beto, path, .. } = people
     filler = share(ana, "quz", "a".repeat(90))
     expect is_over_quota(correct(ana, path, 0, "quz"))
@@ -887,7 +874,7 @@ test "a speaker whose quota is full can retract a tip, and correct it once there
 test "a volunteer's retraction outdates only that branch, which is then asked for again"
     with scenarios {
   with_server(() => {
-    Village { ana, beto, celia, path, .. } = village()
+    Village { ana, beto, celia, path, .. } = with_retold_tip()
     expect retract(beto, path, 1).status() == 200 and outdated(ana, path) == [1, 2]
     expect refusal_in(celia.get("{path}/closest")) == "404 outdated"
     expect ana.get("{path}/closest").int_at("number") == 0
@@ -899,7 +886,7 @@ test "a volunteer's retraction outdates only that branch, which is then asked fo
 
 test "a volunteer can retract a retelling that the tip has no room to correct" with scenarios {
   with_server(() => {
-    Village { beto, celia, eva, path, .. } = village()
+    Village { beto, celia, eva, path, .. } = with_retold_tip()
     for number in 3..=101 {
       expect retell(beto, path, 0, "es").int_at("number") == number
     }
@@ -913,7 +900,7 @@ test "a volunteer can retract a retelling that the tip has no room to correct" w
 
 test "only its maker can retract a recording, and they can after withdrawing it" with scenarios {
   with_server(() => {
-    Village { ana, beto, celia, path, .. } = village()
+    Village { ana, beto, celia, path, .. } = with_retold_tip()
     expect refusal_in(retract(beto, path, 0)) == "403 not_yours"
     expect refusal_in(retract(ana, path, 1)) == "403 not_yours"
     expect retract(anonymous(), path, 0).status() == 401
@@ -938,7 +925,7 @@ fn seek(client: TestClient, path: Str, range: Str) -> Reply {
 
 test "a player can seek in a recording's own link, but not in the closest one's" with scenarios {
   with_server(() => {
-    Village { ana, path, .. } = village()
+    Village { ana, path, .. } = with_retold_tip()
     link = "{path}/recordings/0/audio"
     middle = seek(ana, link, "2-4")
     expect middle.status() == 206 and middle.body == "234"
@@ -1031,7 +1018,7 @@ test "every range of a link is that part of that recording, with headers that pr
 
 test "seeking is refused once a recording is outdated or withdrawn" with scenarios {
   with_server(() => {
-    Village { ana, path, .. } = village()
+    Village { ana, path, .. } = with_retold_tip()
     link = "{path}/recordings/0/audio"
     expect correct(ana, path, 0, "quz").status() == 201
     expect refusal_in(seek(ana, link, "2-4")) == "410 outdated"
@@ -1077,7 +1064,7 @@ test "whichever limit refuses a correction, the maker can still stop the advice"
   set_time_limit(120s)
   (limit, step) = (each(Limit.all), each(0..3))
   with_small_quota(() => {
-    Village { ana, beto, dani, path, .. } = village()
+    Village { ana, beto, dani, path, .. } = with_retold_tip()
     maker = [ana, beto, dani][step]
     code = use_up(limit, maker, path, step)
     number = if step == 0 { ana.get("/tips").int_at("tips.0.original.number") } else { step }
@@ -1114,7 +1101,10 @@ test "whatever fails, a retraction is saved whole or not at all, and can be sent
 test "a retelling that races two retractions is outdated or refused" with scenarios {
   head_start = each(0s, 1s)
   with_server(() => {
-    Village { ana, beto, dani, path, .. } = village()
+    (ana, beto, dani) = (sign_up("ana"), sign_up("beto"), sign_up("dani"))
+    path = share(ana, "quz", "words")
+    expect retell(beto, path, 0, "es").status() == 201
+    expect retell(dani, path, 1, "ayr").status() == 201
     statuses = simulate(only: [], () => tasks.map_index(3, i => {
       if i == 0 { return retell(dani, path, 1, "quy").status() }
       wait(head_start)
@@ -1155,30 +1145,6 @@ test "an old session needs the password to delete the account" with scenarios {
   })
 }
 
-data District {
-  ana: TestClient,
-  celia: TestClient,
-  beto: TestClient,
-  flor: TestClient,
-  dani: TestClient,
-  gil: TestClient,
-  path: Text,
-}
-
-// Ana's tip has only recording 0. Beto and Flor are asked for it in Spanish, and Gil in Aymara.
-fn district() -> District {
-  (ana, celia, _) = (member("ana", ["quz"]), member("celia", ["es"]), member("eva", ["ayr"]))
-  District {
-    ana,
-    celia,
-    beto: member("beto", ["quz", "es"], volunteer: true),
-    flor: member("flor", ["quz", "es"], volunteer: true),
-    dani: member("dani", ["es", "ayr"], volunteer: true),
-    gil: member("gil", ["quz", "ayr"], volunteer: true),
-    path: share(ana, "quz", "0123456789"),
-  }
-}
-
 // How long a reservation has left, to the second, by the clock of the server that sent it.
 fn seconds_left(reply: Reply) -> Int {
   until = time.parse(reply.text_at("until")) else panic("it isn't a time")
@@ -1186,31 +1152,19 @@ fn seconds_left(reply: Reply) -> Int {
   until.seconds() - sent.seconds()
 }
 
-// What Beto, Flor, Dani and Gil are asked, each in one line.
-fn District.asked(self) -> List<Text> {
-  [@beto, @flor, @dani, @gil].map(client => asked_of(client).join(", "))
-}
-
-const asked_at_first: List<Text> = [
-  "0 to es: 3 = 2 + 1",
-  "0 to es: 3 = 2 + 1",
-  "",
-  "0 to ayr: 3 = 2 + 1",
-]
-
 test "a volunteer reserves a suggestion, which is theirs alone and survives a crash"
     with scenarios {
   with_server(() => {
-    people = district()
-    District { ana, celia, beto, flor, path, .. } = people
-    expect people.asked() == asked_at_first
+    people = with_new_tip()
+    Village { ana, celia, beto, flor, path, .. } = people
+    expect asked_of_all(people) == asked_at_first
     reserved = reserve(beto, path, 0, "es")
     expect reserved.status() == 201 and reserved.text_at("record_in") == "es"
     expect reserved.json_at("source") == ana.get(path).json_at("recordings.0")
     expect seconds_left(reserved) == 172_800
 
     for _ in 0..2 {
-      expect people.asked() == ["", "", "", "0 to ayr: 1 = 1 + 0"]
+      expect asked_of_all(people) == ["", "", "", "0 to ayr: 1 = 1 + 0"]
       expect beto.get("/me/reservations").body == "\{\"reservations\":[{reserved.body}]}"
       expect refusal_in(celia.get("{path}/closest")) == "404 not_retold"
       expect refusal_in(reserve(flor, path, 0, "es")) == "409 reserved"
@@ -1225,7 +1179,7 @@ test "a volunteer reserves a suggestion, which is theirs alone and survives a cr
 
 test "only a volunteer's own suggestion can be reserved, for a second to a week" with scenarios {
   with_server(() => {
-    District { celia, beto, dani, gil, path, .. } = district()
+    Village { celia, beto, dani, gil, path, .. } = with_new_tip()
     expect reserve(anonymous(), path, 0, "es").status() == 401
     for source in [0, 9] {
       expect refusal_in(reserve(celia, path, source, "es")) == "403 not_volunteer"
@@ -1262,7 +1216,7 @@ test "only a volunteer's own suggestion can be reserved, for a second to a week"
 
 test "of two volunteers who reserve the same work at once, one gets it" with scenarios {
   with_server(() => {
-    District { beto, flor, path, .. } = district()
+    Village { beto, flor, path, .. } = with_new_tip()
     rivals = [beto, flor]
     replies = simulate(only: [], () => tasks.map_index(2, i => reserve(rivals[i], path, 0, "es")))
     winner = if replies[0].status() == 201 { 0 } else { 1 }
@@ -1273,22 +1227,22 @@ test "of two volunteers who reserve the same work at once, one gets it" with sce
 
 test "anyone may record what's reserved, which ends the reservation for good" with scenarios {
   with_server(() => {
-    people = district()
-    District { beto, flor, dani, path, .. } = people
+    people = with_new_tip()
+    Village { beto, flor, dani, path, .. } = people
     expect reserve(beto, path, 0, "es").status() == 201
     retold = retell(flor, path, 0, "es")
     expect retold.status() == 201 and retold.int_at("number") == 1
     expect held_by(beto) == [] and asked_of(dani) == ["1 to ayr: 1 = 1 + 0"]
 
     expect flor.delete("{path}/recordings/1").status() == 204
-    expect held_by(beto) == [] and people.asked() == asked_at_first
+    expect held_by(beto) == [] and asked_of_all(people) == asked_at_first
     expect reserve(beto, path, 0, "es").status() == 201 and held_by(beto) == [(path, "0 to es")]
   })
 }
 
 test "a correction or a retraction of its source ends a reservation" with scenarios {
   with_server(() => {
-    District { ana, beto, flor, path, .. } = district()
+    Village { ana, beto, flor, path, .. } = with_new_tip()
     expect reserve(beto, path, 0, "es").status() == 201
     expect correct(ana, path, 0, "quz").int_at("number") == 1
     expect held_by(beto) == [] and refusal_in(reserve(beto, path, 0, "es")) == "409 outdated"
@@ -1302,7 +1256,7 @@ test "a correction or a retraction of its source ends a reservation" with scenar
 test "a reservation keeps its source when a closer one appears, and ends if that's withdrawn"
     with scenarios {
   with_server(() => {
-    District { beto, flor, dani, path, .. } = district()
+    Village { beto, flor, dani, path, .. } = with_new_tip()
     _ = retell(beto, path, 0, "quy")
     _ = retell(beto, path, 1, "es")
     reserved = reserve(dani, path, 2, "ayr")
@@ -1318,7 +1272,7 @@ test "a reservation keeps its source when a closer one appears, and ends if that
 
 test "a volunteer holds at most ten, and one that has ended doesn't count" with scenarios {
   with_server(() => {
-    District { ana, beto, flor, path, .. } = district()
+    Village { ana, beto, flor, path, .. } = with_new_tip()
     paths = [path] + List.filled_by(10, _ => share(ana, "quz", "more"))
     for older in paths[..10] { expect reserve(beto, older, 0, "es").status() == 201 }
     expect refusal_in(reserve(beto, paths[10], 0, "es")) == "409 too_many_reservations"
@@ -1346,8 +1300,8 @@ test "reservations made at the same time can't add up to more than ten" with sce
 
 test "only its holder can give up a reservation, and otherwise it lapses" with scenarios {
   with_server(() => {
-    people = district()
-    District { beto, flor, path, .. } = people
+    people = with_new_tip()
+    Village { beto, flor, path, .. } = people
     expect reserve(beto, path, 0, "es").status() == 201
     expect give_up(flor, path, "es").status() == 204
     for (tip, variety) in [(path, "ayr"), (path, "ES"), ("/tips/{"a".repeat(4_000)}", "es")] {
@@ -1355,11 +1309,11 @@ test "only its holder can give up a reservation, and otherwise it lapses" with s
     }
 
     expect held_by(beto) == [(path, "0 to es")]
-    expect give_up(beto, path, "es").status() == 204 and people.asked() == asked_at_first
+    expect give_up(beto, path, "es").status() == 204 and asked_of_all(people) == asked_at_first
 
     expect reserve(flor, path, 0, "es", seconds: 2).status() == 201
     wait(3s)
-    expect held_by(flor) == [] and people.asked() == asked_at_first
+    expect held_by(flor) == [] and asked_of_all(people) == asked_at_first
     expect reserve(beto, path, 0, "es").status() == 201
   })
 }
@@ -1389,7 +1343,7 @@ test "a reservation ends for good when its holder drops a variety, stops volunte
     with scenarios {
   (listed, volunteer) = each(("quz", true), ("es", true), ("quz es", false))
   with_server(() => {
-    District { beto, flor, path, .. } = district()
+    Village { beto, flor, path, .. } = with_new_tip()
     expect reserve(beto, path, 0, "es").status() == 201
     expect list_languages(beto, ["es", "ayr", "quz"], volunteer: true).status() == 200
     expect held_by(beto) == [(path, "0 to es")]
@@ -1409,7 +1363,7 @@ test "a reservation ends for good when its holder drops a variety, stops volunte
 test "a reservation's time runs while the server is stopped, and no clock brings it back"
     with scenarios {
   with_server(() => {
-    District { beto, gil, path, .. } = district()
+    Village { beto, gil, path, .. } = with_new_tip()
     expect reserve(beto, path, 0, "es", seconds: 3_600).status() == 201
     expect reserve(gil, path, 0, "ayr").status() == 201
     kill()
@@ -1423,28 +1377,10 @@ test "a reservation's time runs while the server is stopped, and no clock brings
   })
 }
 
-// Ana shared her tip as quy by mistake, with the title Ppa, and has now relabelled it as quz.
-fn relabelled_village() -> Village {
-  (ana, celia, eva) = (member("ana", ["quz"]), member("celia", ["es"]), member("eva", ["ayr"]))
-  hugo = member("hugo", ["quy"])
-  beto = member("beto", ["quz", "es"], volunteer: true)
-  dani = member("dani", ["es", "ayr"], volunteer: true)
-  shared = upload(ana, "/tips?variety=quy&title=Ppa", "0123456789")
-  path = "/tips/{shared.text_at("tip")}"
-  expect hugo.get("{path}/closest").body == shared.body
-  expect ana.get("{path}/closest").status() == 404 and asked_of(beto) == [] and asked_of(dani) == []
-
-  wait(1m)
-  relabelled = relabel(ana, path, 0, as_variety("quz"))
-  expect relabelled.status() == 200
-  expect relabelled.body == shared.body.replace(`"variety":"quy"`, `"variety":"quz"`)
-  Village { ana, beto, celia, dani, eva, path }
-}
-
 test "a relabelled tip is served and suggested by its new variety, and stays so after a crash"
     with scenarios {
   with_server(() => {
-    Village { ana, beto, path, .. } = relabelled_village()
+    Village { ana, beto, path, .. } = with_relabelled_tip()
     hugo = log_in("hugo")
     for _ in 0..2 {
       expect label_of(ana, path, 0) == `quz "Ppa"` and outdated(ana, path) == []
@@ -1468,8 +1404,8 @@ fn retell_and_relabel(people: Village) {
 
 test "a relabelled retelling keeps its place in its chain, and outdates nothing" with scenarios {
   with_server(() => {
-    people = relabelled_village()
-    Village { ana, beto, celia, dani, eva, path } = people
+    people = with_relabelled_tip()
+    Village { ana, beto, celia, dani, eva, path, .. } = people
     retell_and_relabel(people)
     for client in [celia, dani] { expect client.get("{path}/closest").int_at("number") == 1 }
     aymara = eva.get("{path}/closest")
@@ -1487,7 +1423,7 @@ test "a relabelled retelling keeps its place in its chain, and outdates nothing"
 test "a label's field stays as it was if it's left out or null, and a title can be emptied"
     with scenarios {
   with_server(() => {
-    Village { ana, path, .. } = relabelled_village()
+    Village { ana, path, .. } = with_relabelled_tip()
     for label in [as_title("Papa"), `{}`, `{"title": null}`, `{"variety": null}`] {
       reply = relabel(ana, path, 0, label)
       expect reply.status() == 200 and reply.body == ana.get("/tips").json_at("tips.0.original")
@@ -1506,7 +1442,7 @@ test "a label's field stays as it was if it's left out or null, and a title can 
 
 test "only its maker can relabel a recording, and a bad label is refused first" with scenarios {
   with_server(() => {
-    Village { ana, beto, path, .. } = relabelled_village()
+    Village { ana, beto, path, .. } = with_relabelled_tip()
     expect relabel(anonymous(), path, 0, as_variety("es")).status() == 401
     for label in [as_variety("es"), `{}`] {
       expect refusal_in(relabel(beto, path, 0, label)) == "403 not_yours"
@@ -1538,7 +1474,7 @@ test "only its maker can relabel a recording, and a bad label is refused first" 
 
 test "an outdated or withdrawn recording can't be relabelled" with scenarios {
   with_server(() => {
-    people = relabelled_village()
+    people = with_relabelled_tip()
     Village { ana, beto, path, .. } = people
     retell_and_relabel(people)
     expect correct(ana, path, 0, "quz").int_at("number") == 3
@@ -1558,7 +1494,7 @@ test "an outdated or withdrawn recording can't be relabelled" with scenarios {
 
 test "a retelling can be relabelled when its tip has no more room" with scenarios {
   with_server(() => {
-    Village { beto, celia, path, .. } = relabelled_village()
+    Village { beto, celia, path, .. } = with_relabelled_tip()
     for _ in 0..100 { expect retell(beto, path, 0, "es-pe").status() == 201 }
     expect refusal_in(retell(beto, path, 0, "es-pe")) == "409 tip_full"
     expect relabel(beto, path, 100, as_variety("es")).status() == 200
@@ -1674,13 +1610,13 @@ test "a reservation ends for good when its source gets a variety that its holder
     with scenarios {
   variety = each("quy", "es")
   with_server(() => {
-    people = district()
-    District { ana, beto, flor, path, .. } = people
+    people = with_new_tip()
+    Village { ana, beto, flor, path, .. } = people
     expect reserve(beto, path, 0, "es").status() == 201
     expect relabel(ana, path, 0, as_variety(variety)).status() == 200 and held_by(beto) == []
 
     expect relabel(ana, path, 0, as_variety("quz")).status() == 200 and held_by(beto) == []
-    expect people.asked() == asked_at_first
+    expect asked_of_all(people) == asked_at_first
     expect reserve(flor, path, 0, "es").status() == 201
   })
 }
@@ -1688,21 +1624,21 @@ test "a reservation ends for good when its source gets a variety that its holder
 test "a reservation that a new recording ended stays so when that's relabelled" with scenarios {
   first_label = each("es", "es-pe")
   with_server(() => {
-    people = district()
-    District { beto, flor, path, .. } = people
+    people = with_new_tip()
+    Village { beto, flor, path, .. } = people
     expect reserve(beto, path, 0, "es").status() == 201
     expect retell(flor, path, 0, first_label).status() == 201
     for variety in ["es", "es-pe"] {
       expect relabel(flor, path, 1, as_variety(variety)).status() == 200 and held_by(beto) == []
     }
 
-    expect people.asked() == asked_at_first
+    expect asked_of_all(people) == asked_at_first
   })
 }
 
 test "a reservation outlasts any other label, and shows its source's new title" with scenarios {
   with_server(() => {
-    District { ana, beto, flor, path, .. } = district()
+    Village { ana, beto, flor, path, .. } = with_new_tip()
     expect retell(flor, path, 0, "es-pe").status() == 201
     until = reserve(beto, path, 0, "es").text_at("until")
     expect relabel(flor, path, 1, as_variety("quy")).status() == 200
@@ -1715,31 +1651,9 @@ test "a reservation outlasts any other label, and shows its source's new title" 
   })
 }
 
-data Town {
-  ana: TestClient,
-  beto: TestClient,
-  flor: TestClient,
-  celia: TestClient,
-  dani: TestClient,
-  path: Text,
-}
-
-// Ana's tip has only recording 0. She, Beto and Flor volunteer, and Celia and Dani need Spanish.
-fn town() -> Town {
-  ana = member("ana", ["quz", "es"], volunteer: true)
-  Town {
-    ana,
-    beto: member("beto", ["quz", "es"], volunteer: true),
-    flor: member("flor", ["quz", "es"], volunteer: true),
-    celia: member("celia", ["es"]),
-    dani: member("dani", ["es"]),
-    path: share(ana, "quz", "0123456789"),
-  }
-}
-
 test "a corrected retelling keeps its listeners" with scenarios {
   with_server(() => {
-    Town { beto, celia, dani, path, .. } = town()
+    Village { beto, celia, dani, path, .. } = with_new_tip()
     for client in [beto, dani] { expect retell(client, path, 0, "es").status() == 201 }
     expect correct(beto, path, 1, "es").int_at("number") == 3 and served(celia, path) == 3
     expect correct(beto, path, 3, "es").int_at("number") == 4 and served(celia, path) == 4
@@ -1748,10 +1662,9 @@ test "a corrected retelling keeps its listeners" with scenarios {
     expect served(celia, path) == 4
 
     // It's the source of a suggestion too.
-    (gil, _) = (member("gil", ["es", "ayr"], volunteer: true), member("eva", ["ayr"]))
-    expect asked_of(gil) == ["4 to ayr: 1 = 1 + 0"]
-    expect refusal_in(reserve(gil, path, 2, "ayr")) == "409 not_suggested"
-    expect reserve(gil, path, 4, "ayr").status() == 201
+    expect asked_of(dani) == ["4 to ayr: 1 = 1 + 0"]
+    expect refusal_in(reserve(dani, path, 2, "ayr")) == "409 not_suggested"
+    expect reserve(dani, path, 4, "ayr").status() == 201
 
     expect retract(beto, path, 4).status() == 200 and served(celia, path) == 2
   })
@@ -1760,7 +1673,7 @@ test "a corrected retelling keeps its listeners" with scenarios {
 test "a new variety, or a correction of what was withdrawn, joins the back of the line"
     with scenarios {
   with_server(() => {
-    Town { beto, flor, celia, dani, path, .. } = town()
+    Village { beto, flor, celia, dani, path, .. } = with_new_tip()
     expect retell(dani, path, 0, "zz").status() == 201
     expect retell(beto, path, 0, "es").status() == 201
     expect relabel(dani, path, 1, as_variety("es")).status() == 200 and served(celia, path) == 2
@@ -1782,7 +1695,7 @@ test "a new variety, or a correction of what was withdrawn, joins the back of th
 test "fewer retellings come before the line, and a correction in a new variety joins its back"
     with scenarios {
   with_server(() => {
-    Town { ana, beto, celia, dani, path, .. } = town()
+    Village { ana, beto, celia, dani, path, .. } = with_new_tip()
     expect retell(dani, path, 0, "zz").status() == 201
     expect retell(beto, path, 1, "es").status() == 201
     expect relabel(dani, path, 1, as_variety("es")).status() == 200 and served(celia, path) == 1
@@ -1797,7 +1710,8 @@ test "fewer retellings come before the line, and a correction in a new variety j
 test "any new variety for its source ends a reservation, whatever its holder lists" with scenarios {
   also_listed: List<Text> = each([], ["ayr"])
   with_server(() => {
-    Town { ana, beto, path, .. } = town()
+    Village { ana, beto, path, .. } = with_new_tip()
+    expect list_languages(ana, ["quz", "es"], volunteer: true).status() == 200
     expect list_languages(beto, also_listed + ["quz", "es"], volunteer: true).status() == 200
     expect reserve(beto, path, 0, "es").status() == 201
     for label in [as_title("Papa"), as_variety("quz")] {
@@ -1815,7 +1729,7 @@ test "any new variety for its source ends a reservation, whatever its holder lis
 
 test "a reservation ends for good when an older recording is given its variety" with scenarios {
   with_server(() => {
-    Town { beto, flor, celia, dani, path, .. } = town()
+    Village { beto, flor, celia, dani, path, .. } = with_new_tip()
     expect retell(dani, path, 0, "es-pe").status() == 201
     expect reserve(beto, path, 0, "es").status() == 201
     expect relabel(dani, path, 1, as_variety("es")).status() == 200
@@ -1824,7 +1738,7 @@ test "a reservation ends for good when an older recording is given its variety" 
     expect relabel(dani, path, 1, as_variety("es-pe")).status() == 200 and held_by(beto) == []
     kill()
     start([])
-    expect held_by(beto) == [] and asked_of(beto) == ["0 to es: 2 = 2 + 0"]
+    expect held_by(beto) == [] and asked_of(beto) == ["0 to es: 3 = 2 + 1"]
     expect reserve(flor, path, 0, "es").status() == 201
   })
 }
@@ -1910,7 +1824,7 @@ fn list_for_pair(relay: TestClient, listener: TestClient) -> Reply {
 test "nobody else can tell which volunteer holds a reservation" with scenarios {
   set_time_limit(120s)
   two_worlds.run(with_server, worlds => {
-    District { ana, beto, flor, gil, path, .. } = district()
+    Village { ana, beto, flor, gil, path, .. } = with_new_tip()
     _ = worlds.secretly_either(
       owner: beto,
       outsiders: [ana, gil],
