@@ -5,10 +5,9 @@ import tasks
 import time
 import server/access_test { Customer }
 import server/request_search
-import server/rules
 import server/scenarios {
-  Reply, TestClient, anonymous, becomes_true, checkpoint, count_files_containing, day, kill,
-  move_clock, power_loss, start, wait,
+  Reply, TestClient, anonymous, becomes_true, count_files_containing, day, kill, move_clock,
+  power_loss, start, wait,
 }
 import server/two_worlds
 import ./model { Hold, Model, Person, Voice }
@@ -21,7 +20,7 @@ import ./scenes/village {
   Village, asked_at_first, asked_of_all, with_new_tip, with_relabelled_tip, with_retold_tip,
 }
 
-fn with_server(scene: fn()) { scenarios.run(main, scene) }
+pub fn with_server(scene: fn()) { scenarios.run(main, scene) }
 
 test "a member's languages are their own, and survive a crash" with scenarios {
   with_server(() => {
@@ -329,113 +328,6 @@ test "a withdrawn recording can't be heard, but its retellings can, and it can s
 
     expect correct(ana, path, 0, "quz").status() == 201
     expect outdated(ana, path) == [0, 1]
-  })
-}
-
-test "when a member leaves, their voice goes, and so does each tip that nobody retold"
-    with scenarios {
-  with_server(() => {
-    (ana, beto) = (sign_up("ana"), member("beto", ["quz", "es"]))
-    paths = List.filled_by(45, i => share(ana, "quz", "tip {i}"))
-    _ = retell(ana, paths[44], 0, "quy")
-    _ = retell(beto, paths[44], 0, "es", "in Spanish")
-    expect ana.delete("/me").status() == 204
-
-    wait(1m)
-    expect beto.get("/tips").int_at("tips.size") == 1
-    for number in 0..2 {
-      expect beto.get("{paths[44]}/recordings/{number}/audio").status() == 410
-    }
-
-    expect beto.get("{paths[44]}/closest/audio").body == "in Spanish"
-  })
-}
-
-// Each run has a different fault, as for a correction.
-test "whatever fails, a member who leaves either stays with their voice, or goes with it"
-    with scenarios {
-  set_time_limit(120s)
-  with_server(() => {
-    (ana, beto) = (sign_up("ana"), member("beto", ["es"]))
-    (alone, retold) = (share(ana, "quz", "words"), share(ana, "quz", "more words"))
-    expect retell(beto, retold, 0, "es").status() == 201
-    reply = simulate(() => {
-      left = ana.delete("/me")
-      wait(2s)
-      left
-    })
-
-    wait(30s)
-    if ana.get("/me/languages").status() == 200 {
-      expect reply.end is not :status(204)
-      expect beto.get("{alone}/recordings/0/audio").body == "words"
-      return
-    }
-
-    expect beto.get(alone).status() == 404
-    expect beto.get("{retold}/recordings/0/audio").status() == 410
-    expect beto.get("{retold}/closest/audio").body == "retold"
-  })
-}
-
-// Removes Ana's account and nothing else, as earlier builds did, and then serves.
-fn serve_without_ana() -> u8 {
-  remove_ana() catch e { panic("Ana wasn't removed: {e}") }
-  main()
-}
-
-fn remove_ana() {
-  with saved_state.Store = database.open() {
-    if database.members().by_name("ana") is some(ana) {
-      database.change(rules.no_caller(), (_, tx) => {
-        members.remove_account(edit tx, ana.id, members.allowed_by_app(), database)
-      })
-    }
-
-    database.close()
-  }
-}
-
-test "a leaving that an earlier build didn't finish is finished" with scenarios {
-  scenarios.run(serve_without_ana, () => {
-    (ana, _) = (member("ana", ["quz", "es"], volunteer: true), member("celia", ["es"]))
-    beto = member("beto", ["quz", "es"], volunteer: true)
-    path = share(ana, "quz", "words")
-    work = share(beto, "quz", "more words")
-    expect reserve(ana, work, 0, "es").status() == 201
-    kill()
-    start([])
-
-    wait(30s)
-    expect beto.get(path).status() == 404 and reserve(beto, work, 0, "es").status() == 201
-  })
-}
-
-test "two members who leave at once both go, and a retelling that races them is kept or refused"
-    with scenarios {
-  with_server(() => {
-    (ana, beto) = (member("ana", ["quz"]), member("beto", ["quz", "es"], volunteer: true))
-    (celia, dani) = (member("celia", ["es"]), sign_up("dani"))
-    path = share(ana, "quz", "words")
-    expect retell(beto, path, 0, "es").status() == 201
-    expect retell(dani, path, 1, "ayr").status() == 201
-    outcomes = simulate(only: [], () => tasks.map_index(3, i => outcome_in(match i {
-      0 => ana.delete("/me")
-      1 => beto.delete("/me")
-      else => retell(dani, path, 1, "es", "just in time")
-    })))
-
-    wait(30s)
-    for number in 0..3 {
-      played = celia.get("{path}/recordings/{number}/audio")
-      expect outcome_in(played) == if number < 2 { "410 withdrawn" } else { "200" }
-    }
-
-    if outcomes == ["204", "204", "201"] {
-      expect celia.get("{path}/closest/audio").body == "just in time"
-    } else {
-      expect outcomes == ["204", "204", "409 withdrawn"]
-    }
   })
 }
 
@@ -755,7 +647,7 @@ test "whatever fails, a correction is saved whole or not at all, and a retry sav
 }
 
 // Each member may store 100 bytes, in four recordings. test/quota.stet fills the real quota.
-fn with_small_quota(scene: fn()) { scenarios.run(serve_small_quota, scene) }
+pub fn with_small_quota(scene: fn()) { scenarios.run(serve_small_quota, scene) }
 
 fn serve_small_quota() -> u8 {
   serve(attachments.Options { max_bytes_per_owner: 100, max_files_per_owner: 4 }) catch e {
@@ -1116,32 +1008,6 @@ test "a retelling that races two retractions is outdated or refused" with scenar
     } else {
       expect statuses == [409, 200, 200] and outdated(ana, path) == [0, 1, 2]
     }
-  })
-}
-
-test "an upload that ends after its member has left isn't kept" with scenarios {
-  with_server(() => {
-    (ana, beto) = (sign_up("ana"), sign_up("beto"))
-    statuses = tasks.map_index(2, i => {
-      if i == 0 {
-        return upload(ana.with_slow_body(20s), "/tips?variety=quz", "slow ".repeat(100)).status()
-      }
-
-      wait(5s)
-      ana.delete("/me").status()
-    })
-
-    expect statuses == [401, 204]
-    expect beto.get("/tips").int_at("tips.size") == 0
-  })
-}
-
-test "an old session needs the password to delete the account" with scenarios {
-  with_server(() => {
-    ana = sign_up("ana")
-    wait(day)
-    expect ana.delete("/me").status() == 403
-    expect ana.call("DELETE", "/me", `{"password":"ana password"}`).status() == 204
   })
 }
 
@@ -1843,28 +1709,6 @@ test "nobody else can tell which volunteer holds a reservation" with scenarios {
     // A new variety goes through the tip's reservations.
     expect retell(ana, path, 0, "quy").status() == 201
     expect relabel(ana, path, 1, as_variety("en")).status() == 200
-  })
-}
-
-test "a member's languages stay out of the log, and are erased when they leave" with scenarios {
-  with_server(() => {
-    since = checkpoint()
-    ana = member("ana", ["quz", "rare-variety"], volunteer: true)
-    expect list_languages(ana, ["rare-variety", "Rare-Variety"]).status() == 400
-    expect asked_of(ana) == []
-
-    // A reservation names one of them too.
-    (beto, path) = (member("beto", ["rare-variety"]), share(sign_up("celia"), "quz", "words"))
-    expect reserve(ana, path, 0, "rare-variety").status() == 201
-    expect give_up(ana, path, "rare-variety").status() == 204
-    expect reserve(ana.with_header("idempotency-key", "again"), path, 0, "rare-variety").status()
-      == 201
-    expect since.places_reached("rare-variety") == [] and since.places_reached("Rare-Variety") == []
-    expect count_files_containing("rare-variety") > 0
-
-    for leaver in [ana, beto] { expect leaver.delete("/me").status() == 204 }
-    wait(day)
-    expect count_files_containing("rare-variety") == 0
   })
 }
 
