@@ -25,7 +25,7 @@ test "a longer chain is served when the shorter one is outdated" {
   expect closest(tip, ["ayr"]) == 3
 }
 
-// The histories in main.tests spread over many tips and varieties, so they have few ties.
+// The scenes' random histories spread over many tips and varieties, so they have few ties.
 test "listeners are served as the plain model says, in a tip that's crowded with ties" {
   var rng = random.new(each(0..200))
   varieties: List<Variety> = ["es", "ayr"]

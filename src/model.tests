@@ -1,5 +1,6 @@
 // A slow, plain version of the service, written from SPEC.md and NOTES.md. It calls none of the
-// real code, and main.tests compares the two. Members and tips are known by their positions.
+// real code, and scenes/histories.tests compares the two. Members and tips are known by their
+// positions.
 
 pub data Person { languages: List<Text> = [], volunteers: Bool = false }
 
