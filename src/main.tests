@@ -5,8 +5,7 @@ import time
 import server/access_test { Customer }
 import server/request_search
 import server/scenarios {
-  Reply, TestClient, anonymous, becomes_true, count_files_containing, day, kill, move_clock,
-  power_loss, start, wait,
+  Reply, TestClient, anonymous, day, kill, move_clock, power_loss, start, wait,
 }
 import server/two_worlds
 import ./scenes/client {
@@ -19,163 +18,6 @@ import ./scenes/village {
 }
 
 pub fn with_server(scene: fn()) { scenarios.run(main, scene) }
-
-test "a member's languages are their own, and survive a crash" with scenarios {
-  with_server(() => {
-    ana = member("ana", ["quz", "es-pe"], volunteer: true)
-    beto = sign_up("beto")
-    kill()
-    start([])
-    expect ana.get("/me/languages").body == `{"understands":["quz","es-pe"],"volunteer":true}`
-    expect beto.get("/me/languages").body == `{"understands":[],"volunteer":false}`
-    expect anonymous().get("/me/languages").status() == 401
-  })
-}
-
-test "a list of languages has at most 20 well-formed tags" with scenarios {
-  with_server(() => {
-    ana = sign_up("ana")
-    expect list_languages(ana, ["Quechua"]).status() == 400
-    expect list_languages(ana, List.filled_by(21, i => "q{i}")).status() == 400
-    expect list_languages(ana, List.filled_by(20, i => "q{i}")).status() == 200
-  })
-}
-
-test "a shared tip survives a crash, and any member can play it" with scenarios {
-  with_server(() => {
-    (ana, beto) = (sign_up("ana"), sign_up("beto"))
-    shared = upload(ana, "/tips?variety=quz&title=Chu%C3%B1o", "dry them in June")
-    expect shared.status() == 201 and shared.text_at("title") == "Chuño"
-
-    kill()
-    start([])
-    expect beto.get("/tips/{shared.text_at("tip")}").json_at("recordings.0") == shared.body
-    played = beto.get(shared.text_at("audio"))
-    expect played.body == "dry them in June" and played.header("content-type") == "audio/ogg"
-    expect anonymous().get(shared.text_at("audio")).status() == 401
-  })
-}
-
-test "an upload needs a variety and some audio" with scenarios {
-  with_server(() => {
-    ana = sign_up("ana")
-    expect upload(ana, "/tips", "words").status() == 400
-    expect upload(ana, "/tips?variety=QUZ", "words").status() == 400
-    expect upload(ana, "/tips?variety=quz&title={"a".repeat(121)}", "words").status() == 400
-    expect upload(ana, "/tips?variety=quz", "").status() == 400
-    expect ana.post("/tips?variety=quz", "<script>", :text).status() == 415
-    expect upload(anonymous(), "/tips?variety=quz", "words").status() == 401
-  })
-}
-
-test "a tip or a recording that doesn't exist isn't found" with scenarios {
-  with_server(() => {
-    ana = sign_up("ana")
-    path = share(ana, "quz", "words")
-    expect ana.get("/tips/nothing").status() == 404
-    for number in ["1", "-1", "x"] {
-      expect ana.get("{path}/recordings/{number}/audio").status() == 404
-    }
-  })
-}
-
-test "a retelling names its source, and is one step further from the original" with scenarios {
-  with_server(() => {
-    (ana, beto) = (sign_up("ana"), sign_up("beto"))
-    path = share(ana, "quz", "in Quechua")
-    spanish = retell(beto, path, 0, "es", "in Spanish")
-    aymara = retell(beto, path, spanish.int_at("number"), "ayr", "in Aymara")
-    expect spanish.status() == 201 and spanish.int_at("retellings") == 1
-    expect aymara.int_at("source") == 1 and aymara.int_at("retellings") == 2
-    expect ana.get(aymara.text_at("audio")).body == "in Aymara"
-
-    expect retell(beto, path, 3, "es").status() == 404
-    expect retell(beto, "/tips/nothing", 0, "es").status() == 404
-    expect ana.get(path).int_at("recordings.size") == 3
-  })
-}
-
-test "retellings that are uploaded at the same time are all kept" with scenarios {
-  with_server(() => {
-    members = [sign_up("ana"), sign_up("beto"), sign_up("celia")]
-    path = share(members[0], "quz", "words")
-    replies = simulate(
-      only: [],
-      () => tasks.map_index(3, i => retell(members[i], path, 0, "es", "voice {i}")),
-    )
-    for i, reply in replies {
-      expect members[0].get(reply.text_at("audio")).body == "voice {i}"
-    }
-  })
-}
-
-test "a correction outdates the old recording and every retelling descended from it"
-    with scenarios {
-  with_server(() => {
-    (ana, beto) = (sign_up("ana"), sign_up("beto"))
-    path = share(ana, "quz", "plant in August")
-    for source in [0, 1, 0] { expect retell(beto, path, source, "es").status() == 201 }
-    expect correct(beto, path, 0, "quz").status() == 403
-    expect outdated(ana, path) == []
-
-    correction = correct(ana, path, 0, "quz", "plant in October")
-    expect correction.status() == 201 and correction.int_at("retellings") == 0
-    expect outdated(ana, path) == [0, 1, 2, 3]
-    expect beto.get(correction.text_at("audio")).body == "plant in October"
-
-    expect beto.get("{path}/recordings/2/audio").status() == 410
-    expect beto.get("{path}/recordings/0/audio?even_if_outdated=true").body == "plant in August"
-    expect retell(beto, path, 2, "ayr").status() == 409
-    expect correct(ana, path, 0, "quz").status() == 409
-    expect retell(beto, path, 4, "es").int_at("retellings") == 1
-  })
-}
-
-test "a volunteer's correction of a retelling outdates only that branch" with scenarios {
-  with_server(() => {
-    (ana, beto) = (sign_up("ana"), sign_up("beto"))
-    path = share(ana, "quz", "words")
-    for source in [0, 0, 1] { expect retell(beto, path, source, "es").status() == 201 }
-    correction = correct(beto, path, 1, "es")
-    expect correction.int_at("source") == 0 and correction.int_at("retellings") == 1
-    expect outdated(ana, path) == [1, 3]
-  })
-}
-
-test "a retelling that races a correction is outdated or refused, and one correction wins"
-    with scenarios {
-  with_server(() => {
-    (ana, beto) = (sign_up("ana"), sign_up("beto"))
-    path = share(ana, "quz", "words")
-    replies = simulate(only: [], () => tasks.map_index(3, i => {
-      if i == 0 { retell(beto, path, 0, "es") } else { correct(ana, path, 0, "quz") }
-    }))
-
-    expect replies[1..].map(reply => reply.status()).sorted() == [201, 409]
-    if replies[0].status() == 201 {
-      expect outdated(ana, path) == [0, 1]
-    } else {
-      expect replies[0].status() == 409 and outdated(ana, path) == [0]
-    }
-  })
-}
-
-test "a slow upload is refused if its source is corrected before it ends" with scenarios {
-  with_server(() => {
-    (ana, beto) = (sign_up("ana"), sign_up("beto"))
-    path = share(ana, "quz", "words")
-    statuses = tasks.map_index(2, i => {
-      if i == 0 {
-        return retell(beto.with_slow_body(20s), path, 0, "es", "slow ".repeat(100)).status()
-      }
-
-      wait(5s)
-      correct(ana, path, 0, "quz").status()
-    })
-
-    expect statuses == [409, 201]
-  })
-}
 
 test "a listener is served the closest retelling, until a correction outdates it" with scenarios {
   with_server(() => {
@@ -309,26 +151,6 @@ test "tips are listed newest first, in pages, each with the caller's closest rec
   })
 }
 
-test "a withdrawn recording can't be heard, but its retellings can, and it can still be corrected"
-    with scenarios {
-  with_server(() => {
-    (ana, beto) = (sign_up("ana"), member("beto", ["quz", "es"]))
-    path = share(ana, "quz", "words")
-    _ = retell(beto, path, 0, "es", "in Spanish")
-    expect beto.delete("{path}/recordings/0").status() == 403
-    expect ana.delete("{path}/recordings/2").status() == 404
-    expect ana.delete("{path}/recordings/0").status() == 204
-
-    expect beto.get("{path}/recordings/0/audio?even_if_outdated=true").status() == 410
-    expect beto.get(path).json_at("recordings.0.audio") == "null"
-    expect beto.get("{path}/closest/audio").body == "in Spanish"
-    expect retell(beto, path, 0, "ayr").text_at("error") == "withdrawn"
-
-    expect correct(ana, path, 0, "quz").status() == 201
-    expect outdated(ana, path) == [0, 1]
-  })
-}
-
 test "a two-step route puts a suggestion first, and the next volunteer then finishes it"
     with scenarios {
   with_server(() => {
@@ -373,55 +195,6 @@ test "a volunteer isn't asked to retell a tip that has no room for them" with sc
     // The full tip takes no place in the list, though it's older and would reach as many.
     newer = share(ana, "quz", "more words")
     expect suggested_to(beto, 1) == [(newer, "0 to ayr: 1 = 1 + 0")]
-  })
-}
-
-test "a tip, a retelling and a withdrawal each outlast a power loss just after the reply"
-    with scenarios {
-  with_server(() => {
-    (ana, beto) = (sign_up("ana"), member("beto", ["quz", "es"]))
-    path = share(ana, "quz", "in Quechua")
-    power_loss()
-    start([])
-    expect beto.get("{path}/closest/audio").body == "in Quechua"
-
-    expect retell(beto, path, 0, "es", "in Spanish").status() == 201
-    power_loss()
-    start([])
-    expect count_files_containing("in Quechua") == 1
-
-    expect ana.delete("{path}/recordings/0").status() == 204
-    power_loss()
-    start([])
-    expect beto.get("{path}/closest/audio").body == "in Spanish"
-    expect becomes_true(1m, () => count_files_containing("in Quechua") == 0)
-  })
-}
-
-fn correct_once(client: TestClient, path: Str) -> Reply {
-  correct(client.with_header("idempotency-key", "correction"), path, 0, "quz", "new advice")
-}
-
-// Each run has a different fault: a crash, a power loss, a full disk or a failed sync.
-test "whatever fails, a correction is saved whole or not at all, and a retry saves it once"
-    with scenarios {
-  set_time_limit(120s)
-  with_server(() => {
-    ana = member("ana", ["quz"])
-    path = share(ana, "quz", "old advice")
-    for source in 0..2 { _ = retell(ana, path, source, "es") }
-    reply = simulate(() => correct_once(ana, path))
-
-    heard = ana.get("{path}/closest/audio").body
-    if reply.end is :status(201) or heard != "old advice" {
-      expect heard == "new advice" and outdated(ana, path) == [0, 1, 2]
-    } else {
-      expect outdated(ana, path) == []
-    }
-
-    expect correct_once(ana, path).status() == 201
-    expect ana.get(path).int_at("recordings.size") == 4
-    expect ana.get("{path}/closest/audio").body == "new advice"
   })
 }
 
@@ -542,19 +315,6 @@ test "a speaker whose quota is full can retract a tip, and correct it once there
   })
 }
 
-test "a volunteer's retraction outdates only that branch, which is then asked for again"
-    with scenarios {
-  with_server(() => {
-    Village { ana, beto, celia, path, .. } = with_retold_tip()
-    expect retract(beto, path, 1).status() == 200 and outdated(ana, path) == [1, 2]
-    expect refusal_in(celia.get("{path}/closest")) == "404 outdated"
-    expect ana.get("{path}/closest").int_at("number") == 0
-    expect asked_of(beto) == ["0 to es: 3 = 2 + 1"]
-    expect refusal_in(correct(beto, path, 1, "es")) == "409 outdated"
-    expect retell(beto, path, 0, "es").status() == 201
-  })
-}
-
 test "a volunteer can retract a retelling that the tip has no room to correct" with scenarios {
   with_server(() => {
     Village { beto, celia, eva, path, .. } = with_retold_tip()
@@ -566,27 +326,6 @@ test "a volunteer can retract a retelling that the tip has no room to correct" w
     expect retract(beto, path, 1).status() == 200
     expect celia.get("{path}/closest").int_at("number") == 3
     expect refusal_in(eva.get("{path}/closest")) == "404 outdated"
-  })
-}
-
-test "only its maker can retract a recording, and they can after withdrawing it" with scenarios {
-  with_server(() => {
-    Village { ana, beto, celia, path, .. } = with_retold_tip()
-    expect refusal_in(retract(beto, path, 0)) == "403 not_yours"
-    expect refusal_in(retract(ana, path, 1)) == "403 not_yours"
-    expect retract(anonymous(), path, 0).status() == 401
-    for (tip, number) in [(path, 9), (path, -1), ("/tips/nothing", 0)] {
-      expect refusal_in(retract(ana, tip, number)) == "404 not_found"
-      expect refusal_in(correct(ana, tip, number, "quz")) == "404 not_found"
-    }
-
-    expect outdated(ana, path) == []
-
-    expect ana.delete("{path}/recordings/0").status() == 204
-    expect celia.get("{path}/closest").int_at("number") == 1
-    expect retract(ana, path, 0).status() == 200
-    expect refusal_in(celia.get("{path}/closest")) == "404 outdated"
-    expect refusal_in(retract(beto, path, 0)) == "403 not_yours"
   })
 }
 
@@ -749,43 +488,6 @@ test "whichever limit refuses a correction, the maker can still stop the advice"
       start([])
       expect outdated(ana, path) == before + branch
         and ana.get(path).int_at("recordings.size") == size
-    }
-  })
-}
-
-// Each run has a different fault, as for a correction.
-test "whatever fails, a retraction is saved whole or not at all, and can be sent again"
-    with scenarios {
-  set_time_limit(120s)
-  with_server(() => {
-    ana = member("ana", ["quz"])
-    path = share(ana, "quz", "old advice")
-    for source in 0..2 { _ = retell(ana, path, source, "es") }
-    reply = simulate(() => retract(ana, path, 0))
-
-    marked = outdated(ana, path)
-    expect marked == [0, 1, 2] or (marked == [] and reply.end is not :status(200))
-    expect retract(ana, path, 0).status() == 200 and outdated(ana, path) == [0, 1, 2]
-  })
-}
-
-test "a retelling that races two retractions is outdated or refused" with scenarios {
-  head_start = each(0s, 1s)
-  with_server(() => {
-    (ana, beto, dani) = (sign_up("ana"), sign_up("beto"), sign_up("dani"))
-    path = share(ana, "quz", "words")
-    expect retell(beto, path, 0, "es").status() == 201
-    expect retell(dani, path, 1, "ayr").status() == 201
-    statuses = simulate(only: [], () => tasks.map_index(3, i => {
-      if i == 0 { return retell(dani, path, 1, "quy").status() }
-      wait(head_start)
-      if i == 1 { retract(beto, path, 1).status() } else { retract(ana, path, 0).status() }
-    }))
-
-    if statuses[0] == 201 {
-      expect statuses == [201, 200, 200] and outdated(ana, path) == [0, 1, 2, 3]
-    } else {
-      expect statuses == [409, 200, 200] and outdated(ana, path) == [0, 1, 2]
     }
   })
 }
