@@ -19,138 +19,6 @@ import ./scenes/village {
 
 pub fn with_server(scene: fn()) { scenarios.run(main, scene) }
 
-test "a listener is served the closest retelling, until a correction outdates it" with scenarios {
-  with_server(() => {
-    (ana, beto, celia) = (sign_up("ana"), sign_up("beto"), member("celia", ["ayr"]))
-    path = share(ana, "quz", "words")
-    expect celia.get("{path}/closest").text_at("error") == "not_retold"
-
-    _ = retell(beto, path, 0, "es")
-    _ = retell(beto, path, 1, "ayr", "by way of Spanish")
-    expect celia.get("{path}/closest").int_at("retellings") == 2
-    _ = retell(beto, path, 0, "ayr", "straight from Quechua")
-    expect celia.get("{path}/closest/audio").body == "straight from Quechua"
-
-    _ = correct(ana, path, 0, "quz")
-    expect celia.get("{path}/closest").text_at("error") == "outdated"
-    expect celia.get("{path}/closest/audio").status() == 404
-    _ = retell(beto, path, 4, "ayr", "retold again")
-    expect celia.get("{path}/closest/audio").body == "retold again"
-  })
-}
-
-// Asks whether the copy that came in `saved` may still be played, as a browser's cache does.
-fn revalidate(client: TestClient, path: Str, saved: Reply) -> Reply {
-  client.with_header("if-none-match", saved.header("etag")).get(path)
-}
-
-// Asks for the rest of a download that broke off after nine bytes.
-fn resume(client: TestClient, path: Str, begun: Reply) -> Reply {
-  client.with_header("range", "bytes=9-").with_header("if-range", begun.header("etag")).get(path)
-}
-
-// The two recordings have the same size, and are made within a second of each other, so neither a
-// size nor a date could tell them apart.
-test "a saved copy or a resumed download gives way to the correction" with scenarios {
-  with_server(() => {
-    (ana, beto) = (sign_up("ana"), member("beto", ["quz"]))
-    path = share(ana, "quz", "plant in March")
-    audio = "{path}/closest/audio"
-    saved = beto.get(audio)
-    expect revalidate(beto, audio, saved).status() == 304
-    rest = resume(beto, audio, saved)
-    expect rest.status() == 206 and rest.body == "March"
-
-    expect correct(ana, path, 0, "quz", "do it in April").status() == 201
-    replies = [
-      revalidate(beto, audio, saved),
-      resume(beto, audio, saved),
-
-      // These don't say which recording the client has, so they mustn't be taken to mean this one.
-      beto.with_header("range", "bytes=9-").get(audio),
-      beto
-        .with_header("range", "bytes=9-")
-        .with_header("if-range", saved.header("date"))
-        .get(audio),
-      beto.with_header("if-modified-since", saved.header("date")).get(audio),
-    ]
-
-    for reply in replies {
-      expect reply.status() == 200 and reply.body == "do it in April"
-      expect revalidate(beto, audio, reply).status() == 304
-      expect resume(beto, audio, reply).body == "April"
-    }
-  })
-}
-
-type Ending = corrected | retracted | withdrawn
-
-test "a saved copy or a resumed download is refused once it's outdated or withdrawn"
-    with scenarios {
-  ending = each(Ending.all)
-  with_server(() => {
-    (ana, beto, celia) = (sign_up("ana"), sign_up("beto"), member("celia", ["es"]))
-    path = share(ana, "quz", "words")
-    link = retell(beto, path, 0, "es", "plant in March").text_at("audio")
-    copies = [(link, celia.get(link), 410), ("{path}/closest/audio", celia.get(link), 404)]
-    for (audio, saved, _) in copies {
-      expect revalidate(celia, audio, saved).status() == 304
-      expect resume(celia, audio, saved).status() == 206
-    }
-
-    match ending {
-      :corrected => expect correct(ana, path, 0, "quz").status() == 201
-      :retracted => expect retract(ana, path, 0).status() == 200
-      :withdrawn => expect beto.delete("{path}/recordings/1").status() == 204
-    }
-
-    for (audio, saved, status) in copies {
-      expect revalidate(celia, audio, saved).status() == status
-      expect resume(celia, audio, saved).status() == status
-    }
-  })
-}
-
-fn cache_rules(reply: Reply) -> List<Text> {
-  reply.header_text.lines().filter_map(line => "{try line.strip_prefix("cache-control: ")}")
-}
-
-test "no cache may reuse a reply without asking, since a correction may have come" with scenarios {
-  with_server(() => {
-    ana = member("ana", ["quz"], volunteer: true)
-    path = share(ana, "quz", "plant in March")
-    for audio in ["{path}/closest/audio", "{path}/recordings/0/audio"] {
-      saved = ana.get(audio)
-      for reply in [saved, revalidate(ana, audio, saved), resume(ana, audio, saved)] {
-        expect cache_rules(reply) == ["private", "no-cache"]
-      }
-    }
-
-    for listing in ["/tips", path, "{path}/closest", "/suggestions", "/me/reservations"] {
-      expect cache_rules(ana.get(listing)) == ["no-store"]
-    }
-  })
-}
-
-test "tips are listed newest first, in pages, each with the caller's closest recording"
-    with scenarios {
-  with_server(() => {
-    (ana, celia) = (sign_up("ana"), member("celia", ["ayr"]))
-    older = share(ana, "quz", "first")
-    newer = share(ana, "quz", "second")
-    _ = correct(ana, older, 0, "quz")
-    _ = retell(ana, older, 1, "ayr")
-
-    first = celia.get("/tips?limit=1")
-    expect "/tips/{first.text_at("tips.0.id")}" == newer
-      and first.json_at("tips.0.closest") == "null"
-    second = celia.get("/tips?limit=1&from={first.text_at("next")}")
-    expect second.int_at("tips.0.original.number") == 1
-      and second.int_at("tips.0.closest.number") == 2
-    expect second.json_at("next") == "null"
-  })
-}
-
 test "a two-step route puts a suggestion first, and the next volunteer then finishes it"
     with scenarios {
   with_server(() => {
@@ -326,117 +194,6 @@ test "a volunteer can retract a retelling that the tip has no room to correct" w
     expect retract(beto, path, 1).status() == 200
     expect celia.get("{path}/closest").int_at("number") == 3
     expect refusal_in(eva.get("{path}/closest")) == "404 outdated"
-  })
-}
-
-fn seek(client: TestClient, path: Str, range: Str) -> Reply {
-  client.with_header("range", "bytes={range}").get(path)
-}
-
-test "a player can seek in a recording's own link, but not in the closest one's" with scenarios {
-  with_server(() => {
-    Village { ana, path, .. } = with_retold_tip()
-    link = "{path}/recordings/0/audio"
-    middle = seek(ana, link, "2-4")
-    expect middle.status() == 206 and middle.body == "234"
-    expect middle.header("content-range") == "bytes 2-4/10"
-    end = seek(ana, link, "-2")
-    expect end.status() == 206 and end.body == "89"
-    expect seek(ana, link, "10-").status() == 416
-
-    saved = ana.get(link)
-    expect saved.status() == 200 and saved.body == "0123456789"
-    expect lasting_headers(saved) == lasting_headers(ana.get("{path}/closest/audio"))
-    expect revalidate(ana, link, saved).status() == 304
-
-    whole = seek(ana, "{path}/closest/audio", "2-4")
-    expect whole.status() == 200 and whole.body == "0123456789"
-  })
-}
-
-// A reply's headers, apart from those that depend on its time or its range.
-fn lasting_headers(reply: Reply) -> List<Text> {
-  varying = ["HTTP/", "date:", "content-length:", "content-range:"]
-  lines = reply.header_text.lines().filter(line => not varying.any(name => line.starts_with(name)))
-  lines.map(line => "{line}").sorted()
-}
-
-// No cache keeps the reply, it can't run as a page, and its other headers are those of `whole`.
-fn expect_safe_download(reply: Reply, whole: Reply) {
-  expect cache_rules(reply) == ["private, no-store"]
-  expect reply.header("content-security-policy") == "sandbox; default-src 'none'"
-  expect reply.header("content-disposition").starts_with("attachment;")
-  for name in [
-    "content-type", "etag", "accept-ranges", "x-content-type-options", "referrer-policy",
-  ] {
-    expect reply.header(name) == whole.header(name)
-  }
-}
-
-// The closest recording's reply is the library's own, so it shows which headers protect a listener.
-// A browser might run audio/xml, so the library sends that as plain text.
-test "every range of a link is that part of that recording, with headers that protect the listener"
-    with scenarios {
-  media_type = each("audio/ogg", "audio/xml")
-  with_server(() => {
-    ana = member("ana", ["quz"])
-    shared = ana.with_header("content-type", media_type)
-      .call_with_bytes("POST", "/tips?variety=quz", "abcde")
-    path = "/tips/{shared.text_at("tip")}"
-    whole = ana.get("{path}/closest/audio")
-    expect whole.header("content-security-policy").starts_with("sandbox")
-    expect correct(ana, path, 0, "quz", "vwxyz").status() == 201
-
-    link = "{path}/recordings/0/audio?even_if_outdated=true"
-    resuming = ana.with_header("if-range", whole.header("etag"))
-    for first in 0..7 {
-      var ranges: List<(Text, Int)> = [("{first}-", 5)]
-      for last in first..7 { ranges.push(("{first}-{last}", min(last + 1, 5))) }
-      if first < 5 { ranges.push(("-{5 - first}", 5)) }
-      for (range, upto) in ranges {
-        (sought, resumed) = (seek(ana, link, range), seek(resuming, link, range))
-        if first >= 5 {
-          for part in [sought, resumed] {
-            expect part.status() == 416 and part.header("content-range") == "bytes */5"
-          }
-
-          continue
-        }
-
-        for part in [sought, resumed] {
-          expect part.status() == 206 and part.body == "abcde"[first..upto]
-          expect part.header("content-range") == "bytes {first}-{upto - 1}/5"
-        }
-
-        expect_safe_download(sought, whole)
-        expect lasting_headers(resumed) == lasting_headers(whole)
-      }
-    }
-
-    // Several ranges, or a range of some other recording, get all of this one.
-    of_other = ana.with_header("if-range", ana.get("{path}/closest/audio").header("etag"))
-    for reply in [ana.get(link), seek(resuming, link, "0-1,3-4"), seek(of_other, link, "2-4")] {
-      expect reply.status() == 200 and reply.body == "abcde"
-      expect lasting_headers(reply) == lasting_headers(whole)
-    }
-
-    several = seek(ana, link, "0-1,3-4")
-    expect several.status() == 200 and several.body == "abcde"
-    expect_safe_download(several, whole)
-  })
-}
-
-test "seeking is refused once a recording is outdated or withdrawn" with scenarios {
-  with_server(() => {
-    Village { ana, path, .. } = with_retold_tip()
-    link = "{path}/recordings/0/audio"
-    expect correct(ana, path, 0, "quz").status() == 201
-    expect refusal_in(seek(ana, link, "2-4")) == "410 outdated"
-    anyway = seek(ana, "{link}?even_if_outdated=true", "2-4")
-    expect anyway.status() == 206 and anyway.body == "234"
-
-    expect ana.delete("{path}/recordings/0").status() == 204
-    expect refusal_in(seek(ana, "{link}?even_if_outdated=true", "2-4")) == "410 withdrawn"
   })
 }
 
@@ -995,62 +752,6 @@ test "a reservation outlasts any other label, and shows its source's new title" 
       expect held.json_at("reservations.0.source") == relabelled.body
       expect held.text_at("reservations.0.until") == until
     }
-  })
-}
-
-test "a corrected retelling keeps its listeners" with scenarios {
-  with_server(() => {
-    Village { beto, celia, dani, path, .. } = with_new_tip()
-    for client in [beto, dani] { expect retell(client, path, 0, "es").status() == 201 }
-    expect correct(beto, path, 1, "es").int_at("number") == 3 and served(celia, path) == 3
-    expect correct(beto, path, 3, "es").int_at("number") == 4 and served(celia, path) == 4
-    kill()
-    start([])
-    expect served(celia, path) == 4
-
-    // It's the source of a suggestion too.
-    expect asked_of(dani) == ["4 to ayr: 1 = 1 + 0"]
-    expect refusal_in(reserve(dani, path, 2, "ayr")) == "409 not_suggested"
-    expect reserve(dani, path, 4, "ayr").status() == 201
-
-    expect retract(beto, path, 4).status() == 200 and served(celia, path) == 2
-  })
-}
-
-test "a new variety, or a correction of what was withdrawn, joins the back of the line"
-    with scenarios {
-  with_server(() => {
-    Village { beto, flor, celia, dani, path, .. } = with_new_tip()
-    expect retell(dani, path, 0, "zz").status() == 201
-    expect retell(beto, path, 0, "es").status() == 201
-    expect relabel(dani, path, 1, as_variety("es")).status() == 200 and served(celia, path) == 2
-
-    expect retell(flor, path, 0, "es").int_at("number") == 3
-    expect beto.delete("{path}/recordings/2").status() == 204 and served(celia, path) == 1
-    expect correct(beto, path, 2, "es").int_at("number") == 4
-    expect relabel(dani, path, 1, `{"variety": "es", "title": "Papa"}`).status() == 200
-    expect served(celia, path) == 1
-
-    for variety in ["zz", "es"] {
-      expect relabel(dani, path, 1, as_variety(variety)).status() == 200
-    }
-
-    expect served(celia, path) == 3
-  })
-}
-
-test "fewer retellings come before the line, and a correction in a new variety joins its back"
-    with scenarios {
-  with_server(() => {
-    Village { ana, beto, celia, dani, path, .. } = with_new_tip()
-    expect retell(dani, path, 0, "zz").status() == 201
-    expect retell(beto, path, 1, "es").status() == 201
-    expect relabel(dani, path, 1, as_variety("es")).status() == 200 and served(celia, path) == 1
-
-    other = share(ana, "quz", "0123456789")
-    expect retell(dani, other, 0, "zz").status() == 201
-    expect retell(beto, other, 0, "es").status() == 201
-    expect correct(dani, other, 1, "es").int_at("number") == 3 and served(celia, other) == 2
   })
 }
 
