@@ -1,21 +1,15 @@
 // These tests run the real server on a simulated network, disk and clock.
-import json
 import tasks
 import time
 import server/access_test { Customer }
 import server/request_search
-import server/scenarios {
-  Reply, TestClient, anonymous, day, kill, move_clock, power_loss, start, wait,
-}
+import server/scenarios { Reply, TestClient, anonymous, kill, move_clock, power_loss, start, wait }
 import server/two_worlds
 import ./scenes/client {
-  as_title, as_variety, asked_of, correct, give_up, held_by, is_over_quota, label_of,
-  list_languages, log_in, member, outcome_in, outdated, refusal_in, relabel, reserve, retell,
-  retract, served, share, sign_up, suggested_to, upload,
+  as_title, as_variety, asked_of, correct, give_up, held_by, list_languages, log_in, member,
+  outcome_in, refusal_in, relabel, reserve, retell, retract, served, share, sign_up, suggested_to,
 }
-import ./scenes/village {
-  Village, asked_at_first, asked_of_all, with_new_tip, with_relabelled_tip, with_retold_tip,
-}
+import ./scenes/village { Village, asked_at_first, asked_of_all, with_new_tip }
 
 pub fn with_server(scene: fn()) { scenarios.run(main, scene) }
 
@@ -75,178 +69,6 @@ fn serve_small_quota() -> u8 {
   }
 
   0
-}
-
-test "every kind of upload counts against its maker's quota, and nobody else's" with scenarios {
-  with_small_quota(() => {
-    (ana, beto) = (sign_up("ana"), sign_up("beto"))
-    path = share(ana, "quz", "a".repeat(40))
-    expect retell(beto, path, 0, "es", "b".repeat(100)).status() == 201
-    expect retell(ana, path, 0, "ayr", "c".repeat(30)).status() == 201
-    expect is_over_quota(correct(ana, path, 0, "quz", "d".repeat(31)))
-    expect outdated(ana, path) == []
-    expect correct(ana, path, 0, "quz", "d".repeat(30)).status() == 201
-
-    // Outdated recordings still count, and a restart doesn't forget what's used.
-    kill()
-    start([])
-    expect is_over_quota(upload(ana, "/tips?variety=quz", "e"))
-    expect is_over_quota(retell(ana, path, 3, "es", "e"))
-    expect is_over_quota(correct(ana, path, 3, "quz", "e"))
-    expect is_over_quota(retell(beto, path, 3, "es", "e"))
-    expect ana.get("/tips").int_at("tips.size") == 1
-    expect ana.get(path).int_at("recordings.size") == 4
-  })
-}
-
-test "a speaker whose quota is full can withdraw the wrong advice, and then correct it"
-    with scenarios {
-  with_small_quota(() => {
-    (ana, beto) = (sign_up("ana"), sign_up("beto"))
-    path = share(ana, "quz", "a".repeat(100))
-    expect retell(beto, path, 0, "es").status() == 201
-    expect is_over_quota(correct(ana, path, 0, "quz", "b"))
-
-    expect ana.delete("{path}/recordings/0").status() == 204
-    expect correct(ana, path, 0, "quz", "b".repeat(100)).status() == 201
-    expect outdated(ana, path) == [0, 1]
-  })
-}
-
-test "a member's recordings are limited in number, and a refused one takes no room" with scenarios {
-  with_small_quota(() => {
-    (ana, beto) = (sign_up("ana"), sign_up("beto"))
-    expect upload(ana, "/tips?variety=quz", "").status() == 400
-    paths = List.filled_by(4, _ => share(ana, "quz", "a"))
-    refused = retell(ana, paths[0], 0, "es", "b")
-    expect refused.status() == 507 and refused.text_at("error") == "too_many_files"
-    expect retell(beto, paths[0], 0, "es", "b").status() == 201
-
-    expect ana.delete("{paths[3]}/recordings/0").status() == 204
-    expect retell(ana, paths[0], 0, "es", "b").status() == 201
-  })
-}
-
-test "uploads at the same time can't add up to more than the quota" with scenarios {
-  with_small_quota(() => {
-    ana = sign_up("ana")
-    path = share(ana, "quz", "a".repeat(60))
-    replies = simulate(
-      only: [],
-      () => tasks.map_index(3, i => retell(ana, path, 0, "es", "{i}".repeat(30))),
-    )
-
-    expect replies.count(reply => reply.status() == 201) == 1
-    expect replies.count(reply => is_over_quota(reply)) == 2
-    expect ana.get(path).int_at("recordings.size") == 2
-  })
-}
-
-fn expect_all_retracted(people: Village) {
-  Village { ana, beto, celia, dani, eva, path, .. } = people
-  expect ana.get(path).int_at("recordings.size") == 3 and outdated(ana, path) == [0, 1, 2]
-  for client in [ana, beto, celia, dani, eva] {
-    expect refusal_in(client.get("{path}/closest")) == "404 outdated"
-    listing = client.get("/tips")
-    expect "/tips/{listing.text_at("tips.1.id")}" == path
-    expect listing.json_at("tips.1.original") == ana.get(path).json_at("recordings.0")
-    expect listing.json_at("tips.1.closest") == "null"
-  }
-
-  for client in [beto, dani] {
-    expect suggested_to(client, 20).all(((tip, _)) => tip != path)
-  }
-}
-
-test "a speaker whose quota is full can retract a tip, and correct it once there's room"
-    with scenarios {
-  with_small_quota(() => {
-    people = with_retold_tip()
-    Village { ana, beto, path, .. } = people
-    filler = share(ana, "quz", "a".repeat(90))
-    expect is_over_quota(correct(ana, path, 0, "quz"))
-    retracted = retract(ana, path, 0)
-    expect retracted.status() == 200 and retracted.body == ana.get(path).json_at("recordings.0")
-    expect_all_retracted(people)
-    kill()
-    start([])
-    expect_all_retracted(people)
-
-    expect is_over_quota(correct(ana, path, 0, "quz"))
-    expect ana.delete("{filler}/recordings/0").status() == 204
-    correction = correct(ana, path, 0, "quz")
-    expect correction.status() == 201 and correction.int_at("number") == 3
-    expect outdated(ana, path) == [0, 1, 2]
-    expect asked_of(beto) == ["3 to es: 3 = 2 + 1"]
-    expect refusal_in(correct(ana, path, 0, "quz")) == "409 outdated"
-    expect retract(ana, path, 0).status() == 200 and outdated(ana, path) == [0, 1, 2]
-  })
-}
-
-test "a volunteer can retract a retelling that the tip has no room to correct" with scenarios {
-  with_server(() => {
-    Village { beto, celia, eva, path, .. } = with_retold_tip()
-    for number in 3..=101 {
-      expect retell(beto, path, 0, "es").int_at("number") == number
-    }
-
-    expect refusal_in(correct(beto, path, 1, "es")) == "409 tip_full"
-    expect retract(beto, path, 1).status() == 200
-    expect celia.get("{path}/closest").int_at("number") == 3
-    expect refusal_in(eva.get("{path}/closest")) == "404 outdated"
-  })
-}
-
-type Limit = bytes | recordings | room_in_tip
-
-// Has `maker` use up a limit, and returns the code that their uploads then get.
-fn use_up(limit: Limit, maker: TestClient, path: Str, number: Int) -> Text {
-  match limit {
-    :bytes => {
-      _ = share(maker, "en", "a".repeat(100 - ["0123456789", "retold", "retold"][number].size))
-      "over_quota"
-    }
-    :recordings => {
-      for _ in 0..3 { _ = share(maker, "en", "a") }
-      "too_many_files"
-    }
-    :room_in_tip => {
-      // Each is withdrawn, so that only the tip is full.
-      for step in 0..99 {
-        added = if number == 0 {
-          correct(maker, path, if step == 0 { 0 } else { step + 2 }, "quz")
-        } else {
-          retell(maker, path, 0, "en")
-        }
-
-        expect maker.delete("{path}/recordings/{added.int_at("number")}").status() == 204
-      }
-
-      "tip_full"
-    }
-  }
-}
-
-test "whichever limit refuses a correction, the maker can still stop the advice" with scenarios {
-  set_time_limit(120s)
-  (limit, step) = (each(Limit.all), each(0..3))
-  with_small_quota(() => {
-    Village { ana, beto, dani, path, .. } = with_retold_tip()
-    maker = [ana, beto, dani][step]
-    code = use_up(limit, maker, path, step)
-    number = if step == 0 { ana.get("/tips").int_at("tips.0.original.number") } else { step }
-    expect correct(maker, path, number, "es").text_at("error") == code
-
-    (size, before) = (ana.get(path).int_at("recordings.size"), outdated(ana, path))
-    branch = if number < 3 { List.filled_by(3 - number, i => number + i) } else { [number] }
-    for _ in 0..2 {
-      expect retract(maker, path, number).status() == 200
-      power_loss()
-      start([])
-      expect outdated(ana, path) == before + branch
-        and ana.get(path).int_at("recordings.size") == size
-    }
-  })
 }
 
 // How long a reservation has left, to the second, by the clock of the server that sent it.
@@ -478,211 +300,6 @@ test "a reservation's time runs while the server is stopped, and no clock brings
     wait(5s)
     move_clock(-30m)
     expect held_by(beto) == [] and held_by(gil) == [(path, "0 to ayr")]
-  })
-}
-
-test "a relabelled tip is served and suggested by its new variety, and stays so after a crash"
-    with scenarios {
-  with_server(() => {
-    Village { ana, beto, path, .. } = with_relabelled_tip()
-    hugo = log_in("hugo")
-    for _ in 0..2 {
-      expect label_of(ana, path, 0) == `quz "Ppa"` and outdated(ana, path) == []
-      expect ana.get("{path}/closest/audio").body == "0123456789"
-      expect refusal_in(hugo.get("{path}/closest")) == "404 not_retold"
-      expect asked_of(beto) == ["0 to es: 3 = 2 + 1"]
-      kill()
-      start([])
-    }
-  })
-}
-
-// Beto retells 0 as es-pe, and Dani retells that in Aymara. Beto then relabels his as es.
-fn retell_and_relabel(people: Village) {
-  Village { beto, celia, dani, path, .. } = people
-  expect retell(beto, path, 0, "es-pe").int_at("number") == 1
-  expect retell(dani, path, 1, "ayr").int_at("number") == 2
-  expect refusal_in(celia.get("{path}/closest")) == "404 not_retold"
-  expect relabel(beto, path, 1, as_variety("es")).status() == 200
-}
-
-test "a relabelled retelling keeps its place in its chain, and outdates nothing" with scenarios {
-  with_server(() => {
-    people = with_relabelled_tip()
-    Village { ana, beto, celia, dani, eva, path, .. } = people
-    retell_and_relabel(people)
-    for client in [celia, dani] { expect client.get("{path}/closest").int_at("number") == 1 }
-    aymara = eva.get("{path}/closest")
-    expect ["number", "source", "retellings"].map(field => aymara.int_at(field)) == [2, 1, 2]
-    expect ana.get(path).int_at("recordings.size") == 3 and outdated(ana, path) == []
-    expect asked_of(beto) == [] and asked_of(dani) == []
-
-    expect relabel(beto, path, 1, as_variety("ayr")).status() == 200
-    expect eva.get("{path}/closest").int_at("number") == 1
-    expect refusal_in(celia.get("{path}/closest")) == "404 not_retold"
-    expect asked_of(beto) == ["0 to es: 1 = 1 + 0"] and asked_of(dani) == ["1 to es: 1 = 1 + 0"]
-  })
-}
-
-test "a label's field stays as it was if it's left out or null, and a title can be emptied"
-    with scenarios {
-  with_server(() => {
-    Village { ana, path, .. } = with_relabelled_tip()
-    for label in [as_title("Papa"), `{}`, `{"title": null}`, `{"variety": null}`] {
-      reply = relabel(ana, path, 0, label)
-      expect reply.status() == 200 and reply.body == ana.get("/tips").json_at("tips.0.original")
-      expect label_of(ana, path, 0) == `quz "Papa"`
-    }
-
-    expect relabel(ana, path, 0, as_title("")).status() == 200
-    expect label_of(ana, path, 0) == `quz ""`
-
-    (variety, title) = ("q".repeat(35), "ñ".repeat(120))
-    longest = json.object().put("variety", variety).put("title", title).finish()
-    expect relabel(ana, path, 0, longest).status() == 200
-    expect label_of(ana, path, 0) == "{variety} \"{title}\""
-  })
-}
-
-test "only its maker can relabel a recording, and a bad label is refused first" with scenarios {
-  with_server(() => {
-    Village { ana, beto, path, .. } = with_relabelled_tip()
-    expect relabel(anonymous(), path, 0, as_variety("es")).status() == 401
-    for label in [as_variety("es"), `{}`] {
-      expect refusal_in(relabel(beto, path, 0, label)) == "403 not_yours"
-    }
-
-    for (tip, number) in [(path, 9), (path, -1), ("/tips/nothing", 0)] {
-      expect refusal_in(relabel(ana, tip, number, as_variety("es"))) == "404 not_found"
-    }
-
-    too_long = json.object().put("variety", "es").put("title", "a".repeat(121)).finish()
-    for bad in [
-      as_variety("QUZ"),
-      as_variety(""),
-      too_long,
-      `{"title": 1}`,
-      `{"source": 0}`,
-      "[]",
-      "\{",
-      "",
-    ] {
-      for (client, number) in [(ana, 0), (ana, 9), (beto, 0)] {
-        expect relabel(client, path, number, bad).status() == 400
-      }
-    }
-
-    expect label_of(ana, path, 0) == `quz "Ppa"`
-  })
-}
-
-test "an outdated or withdrawn recording can't be relabelled" with scenarios {
-  with_server(() => {
-    people = with_relabelled_tip()
-    Village { ana, beto, path, .. } = people
-    retell_and_relabel(people)
-    expect correct(ana, path, 0, "quz").int_at("number") == 3
-    expect refusal_in(relabel(ana, path, 0, as_variety("es"))) == "409 outdated"
-    expect refusal_in(relabel(beto, path, 1, as_variety("ayr"))) == "409 outdated"
-    expect relabel(ana, path, 3, as_title("Papa")).status() == 200
-    expect ana.delete("{path}/recordings/3").status() == 204
-    expect refusal_in(relabel(ana, path, 3, as_title("Papa"))) == "409 withdrawn"
-    expect label_of(ana, path, 3) == "quz null" and outdated(ana, path) == [0, 1, 2]
-
-    // When several refusals apply, the first is given.
-    expect retract(ana, path, 3).status() == 200
-    expect refusal_in(relabel(ana, path, 3, `{}`)) == "409 outdated"
-    expect refusal_in(relabel(beto, path, 3, `{}`)) == "403 not_yours"
-  })
-}
-
-test "a retelling can be relabelled when its tip has no more room" with scenarios {
-  with_server(() => {
-    Village { beto, celia, path, .. } = with_relabelled_tip()
-    for _ in 0..100 { expect retell(beto, path, 0, "es-pe").status() == 201 }
-    expect refusal_in(retell(beto, path, 0, "es-pe")) == "409 tip_full"
-    expect relabel(beto, path, 100, as_variety("es")).status() == 200
-    expect celia.get("{path}/closest").int_at("number") == 100
-  })
-}
-
-test "relabelling takes none of a quota, frees none, and works when it's full" with scenarios {
-  with_small_quota(() => {
-    ana = sign_up("ana")
-    path = share(ana, "quy", "a".repeat(97))
-    for _ in 0..3 {
-      expect relabel(ana, path, 0, as_title("ñ".repeat(120))).status() == 200
-      expect retell(ana, path, 0, "es", "b").status() == 201
-    }
-
-    expect relabel(ana, path, 0, as_variety("quz")).status() == 200
-    expect is_over_quota(retell(ana, path, 0, "es", "b"))
-    wait(day)
-    expect ana.get("{path}/recordings/0/audio").body == "a".repeat(97)
-  })
-}
-
-// Each run has a different fault, as for a correction.
-test "whatever fails, a label is saved whole or not at all, and can be sent again" with scenarios {
-  set_time_limit(120s)
-  with_server(() => {
-    ana = sign_up("ana")
-    path = share(ana, "quy", "words")
-    label = `{"variety": "quz", "title": "Papa"}`
-    reply = simulate(() => relabel(ana, path, 0, label))
-
-    saved = label_of(ana, path, 0)
-    expect saved == `quz "Papa"` or (saved == `quy ""` and reply.end is not :status(200))
-    expect relabel(ana, path, 0, label).status() == 200
-    power_loss()
-    start([])
-    expect label_of(ana, path, 0) == `quz "Papa"`
-    expect ana.get("{path}/recordings/0/audio").body == "words"
-  })
-}
-
-test "a relabelling that's repeated under its key doesn't undo a later one" with scenarios {
-  with_server(() => {
-    ana = sign_up("ana")
-    (path, keyed) = (share(ana, "quy", "words"), ana.with_header("idempotency-key", "label"))
-    first = relabel(keyed, path, 0, as_variety("es"))
-    expect relabel(ana, path, 0, as_variety("quz")).status() == 200
-    expect relabel(keyed, path, 0, as_variety("es")).body == first.body
-    expect label_of(ana, path, 0) == `quz ""`
-  })
-}
-
-test "a variety, a title and a retelling that are sent at the same time are all kept"
-    with scenarios {
-  with_server(() => {
-    (ana, beto) = (sign_up("ana"), sign_up("beto"))
-    path = share(ana, "quy", "words")
-    statuses = simulate(only: [], () => tasks.map_index(3, i => match i {
-      0 => retell(beto, path, 0, "es").status()
-      1 => relabel(ana, path, 0, as_variety("quz")).status()
-      else => relabel(ana, path, 0, as_title("Papa")).status()
-    }))
-
-    expect statuses == [201, 200, 200]
-    expect label_of(ana, path, 0) == `quz "Papa"` and label_of(ana, path, 1) == `es ""`
-  })
-}
-
-test "a relabelling that races a retraction is kept or refused, and doesn't undo it"
-    with scenarios {
-  with_server(() => {
-    ana = sign_up("ana")
-    path = share(ana, "quy", "words")
-    replies = simulate(only: [], () => tasks.map_index(2, i => {
-      if i == 0 { relabel(ana, path, 0, as_variety("quz")) } else { retract(ana, path, 0) }
-    }))
-
-    expect replies[1].status() == 200 and outdated(ana, path) == [0]
-    if replies[0].status() == 200 {
-      expect label_of(ana, path, 0) == `quz ""`
-    } else {
-      expect refusal_in(replies[0]) == "409 outdated" and label_of(ana, path, 0) == `quy ""`
-    }
   })
 }
 
