@@ -1,6 +1,6 @@
 // Proves that a member's languages make no difference to what anyone else is shown or played.
 // Nothing calls this code. GET /suggestions is left out, since its job is to count members by their
-// languages, and main.tests checks that it doesn't tell who they are.
+// languages, and scenes/privacy.tests checks that it doesn't tell who they are.
 import error
 import ./accounts { Languages }
 import ./listening { Playback, TipPage, Wanted }
