@@ -1,5 +1,4 @@
 // The scenes in scenes/ run the real server on a simulated network, disk and clock. These start it.
-
 import server/scenarios
 
 pub fn with_server(scene: fn()) { scenarios.run(main, scene) }

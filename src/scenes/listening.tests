@@ -1,5 +1,5 @@
 // Which recording a listener is served, and how the line settles ties.
-import server/scenarios { kill, start }
+import server/scenarios { Reply, kill, start }
 import ../main { with_server }
 import ./client {
   as_variety, asked_of, correct, member, refusal_in, relabel, reserve, retell, retract, served,
@@ -99,5 +99,26 @@ test "fewer retellings come before the line, and a correction in a new variety j
     expect retell(dani, other, 0, "zz").status() == 201
     expect retell(beto, other, 0, "es").status() == 201
     expect correct(dani, other, 1, "es").int_at("number") == 3 and served(celia, other) == 2
+  })
+}
+
+// The paths of the tips in one page of GET /tips.
+fn paths_in(page: Reply) -> List<Text> {
+  List.filled_by(page.int_at("tips.size"), i => "/tips/{page.text_at("tips.{i}.id")}")
+}
+
+test "a page has 50 tips unless up to 200 are asked for, and `next` outlasts its last tip"
+    with scenarios {
+  with_server(() => {
+    (ana, celia) = (member("ana", ["quz"]), member("celia", ["es"]))
+    paths = List.filled_by(51, _ => share(ana, "quz", "0123456789"))
+    first = celia.get("/tips")
+    expect paths_in(first) == paths[1..].reversed()
+    for limit in [0, 201] { expect celia.get("/tips?limit={limit}").status() == 400 }
+    expect paths_in(celia.get("/tips?limit=200")) == paths.reversed()
+
+    expect ana.delete("{paths[1]}/recordings/0").status() == 204
+    second = celia.get("/tips?from={first.text_at("next")}")
+    expect paths_in(second) == paths[..1] and second.json_at("next") == "null"
   })
 }

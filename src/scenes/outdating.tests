@@ -1,6 +1,6 @@
 // Correcting and retracting a recording, which both outdate its branch.
 import tasks
-import server/scenarios { Reply, TestClient, anonymous, wait }
+import server/scenarios { Reply, TestClient, anonymous, wait, write }
 import ../main { with_server }
 import ./client { asked_of, correct, member, outdated, refusal_in, retell, retract, share, sign_up }
 import ./village { Village, with_retold_tip }
@@ -168,5 +168,21 @@ test "whatever fails, a retraction is saved whole or not at all, and can be sent
     marked = outdated(ana, path)
     expect marked == [0, 1, 2] or (marked == [] and reply.end is not :status(200))
     expect retract(ana, path, 0).status() == 200 and outdated(ana, path) == [0, 1, 2]
+  })
+}
+
+test "a correction that's still uploading isn't found once its tip's last audio is withdrawn"
+    with scenarios {
+  with_server(() => {
+    ana = member("ana", ["quz"])
+    path = share(ana, "quz", "0123456789")
+    var head = "POST {path}/recordings/0/correction?variety=quz HTTP/1.1\r\nhost: 127.0.0.1\r\n"
+    for (name, value) in ana.headers { head.add("{name}: {value}\r\n") }
+    head.add("content-type: audio/ogg\r\ncontent-length: 10\r\n\r\n")
+    expect write("correction", "{head}01234", 1s)[0].end is :gave_up
+
+    expect ana.delete("{path}/recordings/0").status() == 204
+    expect refusal_in(write("correction", "56789", 1s)[0]) == "404 not_found"
+    expect ana.get("/tips").int_at("tips.size") == 0
   })
 }

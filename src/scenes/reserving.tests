@@ -136,3 +136,17 @@ test "whatever fails, a reservation that was granted is kept, and can be asked f
     expect held_by(beto) == []
   })
 }
+
+test "a request that's repeated under its key gets the first reply, and reserves nothing"
+    with scenarios {
+  with_server(() => {
+    Village { beto, flor, path, .. } = with_new_tip()
+    keyed = beto.with_header("idempotency-key", "reservation")
+    first = reserve(keyed, path, 0, "es")
+    expect first.status() == 201 and give_up(beto, path, "es").status() == 204
+
+    repeated = reserve(keyed, path, 0, "es")
+    expect repeated.status() == 201 and repeated.body == first.body
+    expect held_by(beto) == [] and reserve(flor, path, 0, "es").status() == 201
+  })
+}

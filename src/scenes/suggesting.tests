@@ -1,7 +1,8 @@
 // What volunteers are asked to record.
 import server/scenarios { wait }
 import ../main { with_server }
-import ./client { asked_of, correct, member, retell, share, sign_up, suggested_to }
+import ./client { asked_of, correct, member, refusal_in, retell, share, sign_up, suggested_to }
+import ./village { Village, with_new_tip }
 
 test "a two-step route puts a suggestion first, and the next volunteer then finishes it"
     with scenarios {
@@ -47,5 +48,39 @@ test "a volunteer isn't asked to retell a tip that has no room for them" with sc
     // The full tip takes no place in the list, though it's older and would reach as many.
     newer = share(ana, "quz", "more words")
     expect suggested_to(beto, 1) == [(newer, "0 to ayr: 1 = 1 + 0")]
+  })
+}
+
+test "a volunteer gets 20 suggestions unless up to 200 are asked for, and a tie goes to the older tip"
+    with scenarios {
+  with_server(() => {
+    Village { ana, beto, path, .. } = with_new_tip()
+    paths = [path] + List.filled_by(50, _ => share(ana, "quz", "0123456789"))
+    reply = beto.get("/suggestions")
+    expect reply.int_at("suggestions.size") == 20
+    for i in 0..20 {
+      expect "/tips/{reply.text_at("suggestions.{i}.source.tip")}" == paths[i]
+    }
+
+    for limit in [0, 201] {
+      expect beto.get("/suggestions?limit={limit}").status() == 400
+    }
+
+    expect suggested_to(beto, 200).map(((tip, _)) => tip) == paths
+  })
+}
+
+test "reach counts a two-step route even if the tip has no room for its second step"
+    with scenarios {
+  with_server(() => {
+    Village { beto, dani, path, .. } = with_new_tip()
+    for _ in 0..100 {
+      expect retell(dani, path, 0, "zz", "0123456789").status() == 201
+    }
+
+    expect asked_of(beto) == ["0 to es: 3 = 2 + 1"]
+    expect retell(beto, path, 0, "es", "0123456789").int_at("number") == 101
+    expect asked_of(dani) == []
+    expect refusal_in(retell(dani, path, 101, "ayr", "0123456789")) == "409 tip_full"
   })
 }

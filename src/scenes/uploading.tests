@@ -1,6 +1,8 @@
 // Sharing a tip, retelling it, and withdrawing a recording.
 import tasks
-import server/scenarios { anonymous, becomes_true, count_files_containing, kill, power_loss, start }
+import server/scenarios {
+  anonymous, as_user, becomes_true, count_files_containing, kill, power_loss, start,
+}
 import ../main { with_server }
 import ./client { correct, member, outdated, retell, share, sign_up, upload }
 
@@ -111,5 +113,24 @@ test "a tip, a retelling and a withdrawal each outlast a power loss just after t
     start([])
     expect beto.get("{path}/closest/audio").body == "in Spanish"
     expect becomes_true(1m, () => count_files_containing("in Quechua") == 0)
+  })
+}
+
+test "a recording plays as its bare media type, and shows its maker's id" with scenarios {
+  with_server(() => {
+    joined = ["ana", "beto"].map(
+      name => anonymous().post("/join", "name={name}&password=a+password", :form)
+    )
+    (ana, beto) = (as_user("ana").with_login(joined[0]), as_user("beto").with_login(joined[1]))
+    shared = ana.with_header("content-type", "audio/L16;rate=8000")
+      .call_with_bytes("POST", "/tips?variety=quz", "0123456789")
+    played = beto.get(shared.text_at("audio"))
+    expect played.header("content-type") == "audio/l16" and played.body == "0123456789"
+
+    path = "/tips/{shared.text_at("tip")}"
+    expect retell(beto, path, 0, "es", "0123456789").status() == 201
+    for number, maker in joined {
+      expect ana.get(path).text_at("recordings.{number}.recorded_by") == maker.text_at("id")
+    }
   })
 }
