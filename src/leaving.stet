@@ -8,7 +8,7 @@ import server/jobs
 import server/members
 import server/rules
 import server/saved_state { Operator, Tx }
-import ./state { database, State }
+import ./state { database, State, Work }
 
 // Each job holds the id of a member who has left.
 data Leavers {}
@@ -41,10 +41,21 @@ pub fn add_jobs(edit router: http.Router<Text>) {
 pub fn begin(edit state: State, edit tx: Tx) {
   tx.allow_when_full()
   member = tx.user_id
-  state.remove_member(member)
+  remove_member(edit state, member)
   if state.tips.count_by(it => it.voices, member) > 0 and Leavers {}.count_for(tx, member) == 0 {
     Leavers {}.add(edit tx, member, member)
   }
+}
+
+// Deletes a member's profile and reservations. It reads no tip, so it needs little memory.
+fn remove_member(edit state: State, member: Str) {
+  claim state.profiles.row(member) is none
+  claim every work: Work { state.reservations.row(work)?.holder != member }
+
+  // A new table won't compile until it's listed here.
+  State { profiles: _, tips: _, reservations: _ } = state
+  state.profiles.remove(member)
+  state.forget_all(member)
 }
 
 // A tip's row can be large, and other writers wait for each change.
@@ -80,11 +91,21 @@ fn try_withdrawing(operator: Operator, member: Str, first: Str, last: Str) -> Bo
     if tx.members.get(member) is not none { panic("only a member who has left has this job") }
     tx.act_for(operator, member)
     tx.allow_when_full()
-    state.withdraw_between(tx.user_id, first, last)
+    withdraw_between(edit state, tx.user_id, first, last)
   })) catch reason {
     Log.line("couldn't withdraw a leaver's recordings from tips {first} to {last}: {reason}")
     return false
   }
 
   true
+}
+
+// Withdraws a member's recordings from the tips whose ids go from `first` through `last`.
+fn withdraw_between(edit state: State, member: Str, first: Str, last: Str) {
+  batch = state.tips.all_with_key(it => it.voices, member).from(first).through(last).to_list()
+  for (id, saved) in take batch {
+    var edited = saved
+    edited.withdraw_all_by(member)
+    state.keep_unless_silent(id, edited)
+  }
 }

@@ -118,6 +118,14 @@ pub fn State.forget_ended(edit self, member: Str, now: Moment) {
   @remove_reservations(ended)
 }
 
+// Removes all of a member's reservations, whether or not they've ended. It reads no tip.
+pub fn State.forget_all(edit self, member: Str) {
+  claim identical(self, State { ..old self, reservations: @reservations })
+  claim every work: Work { @reservations.row(work)?.holder != member }
+
+  @remove_reservations(@reserved_by(member))
+}
+
 fn State.remove_reservations(edit self, removed: [Work]) {
   spec before = old self
   claim identical(self, State { ..before, reservations: @reservations })
@@ -220,28 +228,6 @@ spec fn State.could_do(self, member: Str, work: Work, source: Int) -> Bool {
 // Saves a tip after a withdrawal, or removes it if none of its audio is left.
 pub fn State.keep_unless_silent(edit self, id: Str, take edited: Tip) {
   if edited.has_audio() { @tips.put(id, edited) } else { @tips.remove(id) }
-}
-
-// Withdraws a member's recordings from the tips whose ids go from `first` through `last`.
-pub fn State.withdraw_between(edit self, member: Str, first: Str, last: Str) {
-  batch = @tips.all_with_key(it => it.voices, member).from(first).through(last).to_list()
-  for (id, saved) in take batch {
-    var edited = saved
-    edited.withdraw_all_by(member)
-    @keep_unless_silent(id, edited)
-  }
-}
-
-// Deletes the profile and the reservations of a member who has left. It reads no tip, so it needs
-// little memory. Their recordings are left to leaving.stet.
-pub fn State.remove_member(edit self, member: Str) {
-  claim @profiles.row(member) is none
-  claim every work: Work { @reservations.row(work)?.holder != member }
-
-  // A new table won't compile until it's listed here.
-  State { profiles: _, tips: _, reservations: _ } = self
-  @profiles.remove(member)
-  @remove_reservations(@reserved_by(member))
 }
 
 pub State is saved_state.Stored {

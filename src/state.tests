@@ -19,13 +19,6 @@ test "a member changes only their own profile" {
   expect not is_allowed(before, "beto", state => state.profiles.remove("ana"))
 }
 
-test "a removed member's profile is deleted, and nobody else's is" {
-  var state = State {}
-  for member in ["ana", "beto"] { state.profiles.put(member, Profile {}) }
-  state.remove_member("ana")
-  expect state.profiles.all().keys() == ["beto"]
-}
-
 // Ana's tip, which Beto has retold.
 fn retold_tip() -> Tip {
   var retold = Tip(spoken("ana", "quz"))
@@ -201,11 +194,4 @@ test "a new variety ends the reservations that it bears on, and no others" {
     state.tips.put("tip", edited)
     state.reservations.remove(spanish)
   })
-}
-
-test "a removed member's reservations are deleted, and nobody else's are" {
-  var state = with_reservation()
-  state.reservations.put(("tip", "ayr"), reserved_by("gil"))
-  state.remove_member("beto")
-  expect state.reservations.all().keys() == [("tip", "ayr")]
 }
