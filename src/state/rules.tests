@@ -1,7 +1,7 @@
 // These tests break each rule in `State.rules` on purpose. The routes never do, so nothing else
 // would notice if a rule were weakened or removed.
-import ./samples { spoken, volunteer }
-import ./tip { Label, Upload, VoiceNote }
+import ../samples { spoken, volunteer }
+import ../tip { Label, Upload, VoiceNote }
 
 // Returns whether the rules let `member` make this edit to `before`.
 fn is_allowed(before: State, member: Str, make_edit: fn(edit State)) -> Bool {
