@@ -1,4 +1,4 @@
-// A volunteer's promise to retell a tip in one variety, and what ends it.
+// A volunteer's promise to retell a tip in one variety. state/endings.stet says how one ends.
 import ./profile { Profile, Variety }
 import ./tip { Tip }
 
@@ -9,11 +9,12 @@ pub data Reservation {
   until: Moment,
 }
 
-// Whether the reservation has yet to end. `listed` is its holder's profile.
+// Whether the reservation has yet to end in any of the ways that are worked out. `listed` is its
+// holder's profile.
 //
-// This is worked out each time, so that most changes to a tip needn't look at its reservations. A
-// tip only grows, and never restores a recording, so only a new variety could undo an ending there.
-// `State.save_relabelled` sees to that, and removes those that the new variety ends.
+// A new variety for its source now removes a reservation, but earlier builds kept the row. So for
+// the rows that they saved, this also checks that the source isn't in the reserved variety, and
+// goes by its present variety to see whether the holder lists it.
 pub fn Reservation.is_held(self, variety: Variety, tip: Tip, listed: Profile, now: Moment) -> Bool {
   now < @until
     and tip.refusal_to_retell(@source, @holder) is none
@@ -28,7 +29,7 @@ pub fn Reservation.is_held(self, variety: Variety, tip: Tip, listed: Profile, no
 
 // Whether changing its tip from `was` to `now` gives its source another variety, or gives any
 // recording the reserved one. That mustn't depend on its holder's languages.
-pub fn Reservation.is_ended_by_label(self, variety: Variety, was: Tip, now: Tip) -> Bool {
+pub fn Reservation.label_would_end(self, variety: Variety, was: Tip, now: Tip) -> Bool {
   now.recordings.get(@source)?.variety != was.recordings.get(@source)?.variety
     or any number, earlier in was.recordings {
       now.recordings.get(number) is some(later)

@@ -50,8 +50,7 @@ test "a reservation ends with its source, and with no other recording" {
   expect outlasts(tip => { _ = tip.retract(2, "flor") })
 }
 
-// Earlier builds kept a reservation when its source was relabelled, and left this to end it.
-test "a saved reservation has ended unless its source's variety is another that its holder lists" {
+test "a row that outlived its source's relabelling is held only from another listed variety" {
   var tip = retold_tip()
   tip.relabel(1, "dani", Label { variety: "quy" })
   expect not is_kept(tip) and is_kept(tip, volunteer(["quy", "es"]))

@@ -72,7 +72,7 @@ fn hold(
   claim if succeeds and result.1 {
     listed = before.listed_by(member)
     before.tips.row(work.0) is some(tip)
-      and is_needed(members_of(before), tip, before.reserved_in(work.0, now), listed, work.1)
+      and is_needed(members_of(before), tip, before.held_in(work.0, now), listed, work.1)
       and is_closest(tip, listed, source)
       and result.0.source == source
       and result.0.until == now + Duration.from_seconds(seconds)
@@ -92,12 +92,12 @@ fn hold(
 
   if not understands.has(variety)
       or closest(tip, understands) != source
-      or not has_new_listener(state, tip, state.reserved_in(id, now), variety) {
+      or not has_new_listener(state, tip, state.held_in(id, now), variety) {
     fail error.conflict("that retelling isn't among your suggestions", code: "not_suggested")
   }
 
   state.forget_ended(member, now)
-  if state.reserved_by(member).size >= max_held {
+  if state.held_or_ended_by(member).size >= max_held {
     fail error.conflict("you already hold ten reservations", code: "too_many_reservations")
   }
 
@@ -148,21 +148,12 @@ fn has_new_listener(state: State, tip: Tip, reserved: [Variety], variety: Variet
 // The reply is the same whoever holds the work, and whether or not there's such a tip or variety.
 fn give_up(caller: SignedIn<Text>, request: Request, id: Str, variety: Str) -> Response {
   database.write(request, caller, (state, tx) => {
-    if Variety.of(variety) is some(tag)
-        and state.reservations.get((id, tag))?.holder == tx.user_id {
-      state.reservations.remove((id, tag))
-    }
-
+    if Variety.of(variety) is some(tag) { state.give_up(tx.user_id, (id, tag)) }
     http.empty(204)
   })
 }
 
-// A reservation has ended before this runs. Removing it keeps it so if the clock is then set back.
-fn lapse(edit state: State, edit tx: Tx, work: Work) {
-  if state.reservations.get(work) is some(due) and due.until <= tx.now {
-    state.reservations.remove(work)
-  }
-}
+fn lapse(edit state: State, edit tx: Tx, work: Work) { state.forget_lapsed(work, tx.now) }
 
 fn list_reservations(caller: SignedIn<Text>, request: Request) -> Reservations {
   now = Clock.now()

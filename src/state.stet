@@ -1,4 +1,5 @@
-// The stored data. The rules that every change to it follows are in state/rules.stet.
+// The stored data. In state/, rules.stet has the rules that every change to it follows,
+// reservations.stet says who holds what, and endings.stet says how a reservation ends.
 part state/endings, state/reservations, state/rules
 
 import error
@@ -53,7 +54,7 @@ pub fn State.recording(self, id: Str, number: Int) -> Recording {
   error.found(@tip(id).recordings.get(number))
 }
 
-// Claims read the tables through these, so that they share no slip with the code above.
+// Claims read the tables through these two, so that they share no slip with the code above.
 pub spec fn State.listed_by(self, member: Str) -> [Variety] {
   if @profiles.row(member) is some(saved) { saved.understands } else { [] }
 }

@@ -73,10 +73,10 @@ fn best_for(state: State, member: Str, limit: PageSize, now: Moment) -> List<Sug
     every id: Text, variety: Variety {
       if state.tips.row(id) is some(tip)
           and tip.has_room_for_retelling(member)
-          and is_needed(members_of(state), tip, state.reserved_in(id, now), listed, variety)
+          and is_needed(members_of(state), tip, state.held_in(id, now), listed, variety)
           and not asks_for(result, id, variety) {
         result.size == limit and every each in result {
-          each.reach.total >= reach_of(members_of(state), tip, state.reserved_in(id, now), variety)
+          each.reach.total >= reach_of(members_of(state), tip, state.held_in(id, now), variety)
         }
       }
     }
@@ -96,24 +96,22 @@ fn best_for(state: State, member: Str, limit: PageSize, now: Moment) -> List<Sug
     invariant every id: Text, variety: Variety {
       if state.tips.row(id) is some(tip)
           and tip.has_room_for_retelling(member)
-          and is_needed(members_of(state), tip, state.reserved_in(id, now), listed, variety) {
+          and is_needed(members_of(state), tip, state.held_in(id, now), listed, variety) {
         _rest.rows_left().has(id)
           or asks_for(found.best, id, variety)
-          or found.is_closed_to(
-            reach_of(members_of(state), tip, state.reserved_in(id, now), variety)
-          )
+          or found.is_closed_to(reach_of(members_of(state), tip, state.held_in(id, now), variety))
       }
     }
 
     if not row.value().has_room_for_retelling(member) { continue }
-    reserved = state.reserved_in(row.key(), now)
+    reserved = state.held_in(row.key(), now)
     offered = planner.suggest(row.key(), row.value(), reserved, understands)
 
     // Whatever is dropped was ranked by its true reach.
     prove every each in found.best + offered {
       state.tips.row(each.tip) is some(tip)
         and each.reach.total
-          == reach_of(members_of(state), tip, state.reserved_in(each.tip, now), each.variety)
+          == reach_of(members_of(state), tip, state.held_in(each.tip, now), each.variety)
     }
 
     found.offer_all(offered)
@@ -135,7 +133,7 @@ pub spec fn members_of(state: State) -> [Profile] { state.profiles.entries().map
 spec fn are_right(suggestions: [Suggestion], state: State, listed: [Variety], now: Moment) -> Bool {
   has_no_repeats(suggestions) and every each in suggestions {
     state.tips.row(each.tip) is some(tip)
-      and is_right(each, members_of(state), tip, state.reserved_in(each.tip, now), listed)
+      and is_right(each, members_of(state), tip, state.held_in(each.tip, now), listed)
   }
 }
 

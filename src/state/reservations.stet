@@ -1,4 +1,5 @@
-// Who holds which reservations.
+// Who holds which reservations. One is held until it ends, and its row can stay for longer, as
+// endings.stet explains.
 part of state
 
 // The reservation of this work, unless there's none or it has ended.
@@ -28,7 +29,7 @@ pub fn State.held_by(self, member: Str, now: Moment) -> List<(Work, Reservation)
 }
 
 // The varieties in which someone holds a tip.
-pub fn State.reserved_in(self, id: Str, now: Moment) -> List<Variety> {
+pub fn State.held_in(self, id: Str, now: Moment) -> List<Variety> {
   claim every variety: Variety { result.has(variety) == @is_held((id, variety), now) }
 
   if @reservations.size() == 0 { return [] }  // Suggestions ask this of every tip.
@@ -45,8 +46,8 @@ pub fn State.reserved_in(self, id: Str, now: Moment) -> List<Variety> {
   still_held.map(work => work.1)
 }
 
-// The work that's saved in a member's name, whether or not they still hold it.
-pub fn State.reserved_by(self, member: Str) -> List<Work> {
+// The work of every row that's saved in a member's name. This reads no tip.
+pub fn State.held_or_ended_by(self, member: Str) -> List<Work> {
   claim every work: Work {
     result.has(work) == (@reservations.row(work)?.holder == member)
   }

@@ -42,7 +42,7 @@ pub State is saved_state.Stored {
       before.reservations,
       (work, was, now) => (now is none or now?.holder == tx.user_id)
         and (was?.holder == tx.user_id
-          or tips.read(work.0, edited => before.label_ends(work, edited)) == true
+          or tips.read(work.0, edited => before.label_would_end(work, edited)) == true
           or before.held(work, tx.now) is none),
     )
     kept_own_reservations = tx.keeps_rule(
@@ -53,7 +53,7 @@ pub State is saved_state.Stored {
 
     none_restored = profiles.all_changes(
       before.profiles,
-      (member, _, _) => after.reserved_by(member)
+      (member, _, _) => after.held_or_ended_by(member)
         .all(work => before.held(work, tx.now) is not none),
     )
     kept_none_restored =
@@ -64,7 +64,8 @@ pub State is saved_state.Stored {
       before.tips,
       (id, was, now) => keeps_varieties(was, now)
         or (now is some(edited)
-          and before.ended_in(id, edited, tx.now).all(work => not reservations.has(work))),
+          and before.to_remove_for_label(id, edited, tx.now)
+            .all(work => not reservations.has(work))),
     )
     kept_stay_ended = tx.keeps_rule(
       "a new variety ends the reservations that it bears on, and brings back none",
