@@ -30,20 +30,28 @@ pub spec fn is_closest(tip: Tip, understands: [Variety], number: Int) -> Bool {
   chosen = tip.recordings.get(number) else return false
   can_follow(understands, chosen) and every at, other in tip.recordings {
     if can_follow(understands, other) {
-      (chosen.retellings, place_in(understands, chosen), chosen.turn(number), number)
-        <= (other.retellings, place_in(understands, other), other.turn(at), at)
+      (
+        chosen.retellings,
+        position_in_list(understands, chosen),
+        chosen.place_in_line(number),
+        number,
+      ) <= (other.retellings, position_in_list(understands, other), other.place_in_line(at), at)
     }
   }
 }
 
-spec fn place_in(understands: [Variety], recording: Recording) -> Int {
+spec fn position_in_list(understands: [Variety], recording: Recording) -> Int {
   understands.find(recording.variety) else understands.size
 }
 
 // The lowest is served.
 fn rank(tip: Tip, number: Int, understands: [Variety]) -> (Int, Int, Int) {
   recording = tip.recordings[number]
-  (recording.retellings, preference(understands, recording.variety), recording.turn(number))
+  (
+    recording.retellings,
+    preference(understands, recording.variety),
+    recording.place_in_line(number),
+  )
 }
 
 fn preference(understands: [Variety], variety: Variety) -> Int {

@@ -18,21 +18,21 @@ pub fn add_routes(edit router: http.Router<Text>) {
   router.stream("GET /tips/:id/recordings/:number/audio", play)
 }
 
-pub data Wanted { from: Text = "", limit: PageSize = 50 }
-Wanted is http.Query
+pub data TipsQuery { from: Text = "", limit: PageSize = 50 }
+TipsQuery is http.Query
 
 pub data TipPage { tips: List<TipSummary>, next: Text? }
 TipPage is Json { writes_null = true }
 
-fn list_tips(caller: SignedIn<Text>, request: Request, wanted: Wanted) -> TipPage {
-  database.read(request, state => tips_for(state, caller.id, wanted))
+fn list_tips(caller: SignedIn<Text>, request: Request, query: TipsQuery) -> TipPage {
+  database.read(request, state => tips_for(state, caller.id, query))
 }
 
-pub fn tips_for(state: State, member: Str, wanted: Wanted) -> TipPage {
+pub fn tips_for(state: State, member: Str, query: TipsQuery) -> TipPage {
   understands = state.profile_of(member).understands
   page = state.tips.all()
     .reversed()
-    .page(wanted.from, wanted.limit, (id, tip) => views.summary(id, tip, understands))
+    .page(query.from, query.limit, (id, tip) => views.summary(id, tip, understands))
   TipPage { tips: page.items, next: page.next }
 }
 

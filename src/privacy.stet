@@ -3,9 +3,9 @@
 // languages, and scenes/privacy.tests checks that it doesn't tell who they are.
 import error
 import ./accounts { Languages }
-import ./listening { Playback, TipPage, Wanted }
+import ./listening { Playback, TipPage, TipsQuery }
 import ./profile { Profile }
-import ./reserving { holds }
+import ./reserving { is_holder }
 import ./state { State, Work }
 import ./tip { Tip, VoiceNote }
 import ./views { RecordingView, TipView }
@@ -13,7 +13,7 @@ import ./views { RecordingView, TipView }
 // The other GET routes that read the stored data, with their inputs. Add a case for each new one.
 pub type Get =
   | languages
-  | tips(Wanted)
+  | tips(TipsQuery)
   | tip(id: Text)
   | closest(id: Text)
   | closest_audio(id: Text)
@@ -34,7 +34,7 @@ fn outcome_of(state: State, viewer: Str, get: Get) -> Outcome {
 fn reply_to(state: State, viewer: Str, get: Get) -> Outcome {
   match get {
     :languages => :languages(accounts.languages_of(state, viewer))
-    :tips(wanted) => :tips(listening.tips_for(state, viewer, wanted))
+    :tips(query) => :tips(listening.tips_for(state, viewer, query))
     :tip(id) => :tip(listening.tip_view(state, id))
     :closest(id) => :recording(listening.closest_view(state, viewer, id))
     :closest_audio(id) => :audio(listening.closest_note(state, viewer, id))
@@ -72,8 +72,8 @@ pub fn keeps_what_others_hold(
   spec before = old state
   claim identical(state.tips, before.tips)
   claim every work: Work {
-    holds(state, viewer, work, now) == holds(before, viewer, work, now)
-      and if holds(state, viewer, work, now) {
+    is_holder(state, viewer, work, now) == is_holder(before, viewer, work, now)
+      and if is_holder(state, viewer, work, now) {
         state.reservations.row(work) == before.reservations.row(work)
       }
   }

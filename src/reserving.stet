@@ -28,7 +28,7 @@ pub fn add_routes(edit router: http.Router<Text>) {
 
 type Seconds = Int where 1 <= it <= 604_800
 
-data Wanted is http.Query { variety: Variety, seconds: Seconds = 172_800 }
+data ReservationQuery is http.Query { variety: Variety, seconds: Seconds = 172_800 }
 
 data ReservationView { source: RecordingView, record_in: Text, until: Moment }
 ReservationView is Json
@@ -41,11 +41,11 @@ fn reserve(
   request: Request,
   id: Str,
   number: Int,
-  wanted: Wanted,
+  query: ReservationQuery,
 ) -> Response {
-  work: Work = (id, wanted.variety)
+  work: Work = (id, query.variety)
   database.write(request, caller, (state, tx) => {
-    (held, is_new) = hold(edit state, tx.user_id, work, number, tx.now, wanted.seconds)
+    (held, is_new) = hold(edit state, tx.user_id, work, number, tx.now, query.seconds)
     http.json_of(if is_new { 201 } else { 200 }, view(state, work, held))
   })
 }
@@ -167,14 +167,14 @@ fn reservations_of(state: State, member: Str, now: Moment) -> Reservations {
   claim if succeeds {
     every shown in result.reservations {
       any work: Work {
-        holds(state, member, work, now) and shows(shown, state, work)
+        is_holder(state, member, work, now) and shows(shown, state, work)
       }
     }
   }
 
   claim if succeeds {
     every work: Work {
-      if holds(state, member, work, now) {
+      if is_holder(state, member, work, now) {
         any shown in result.reservations { shows(shown, state, work) }
       }
     }
@@ -189,7 +189,7 @@ fn reservations_of(state: State, member: Str, now: Moment) -> Reservations {
   Reservations { reservations: soonest_first.map(((work, held)) => view(state, work, held)) }
 }
 
-pub spec fn holds(state: State, member: Str, work: Work, now: Moment) -> Bool {
+pub spec fn is_holder(state: State, member: Str, work: Work, now: Moment) -> Bool {
   state.is_held(work, now) and state.reservations.row(work)?.holder == member
 }
 

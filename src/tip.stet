@@ -19,28 +19,30 @@ pub data Recording {
   by: Text,
   variety: Variety,
   made: Moment,
-  note: VoiceNote?,  // None once it's withdrawn. The recording still keeps its place in the chain.
+  note: VoiceNote?,  // None once it's withdrawn. The recording stays in its chain.
   source: Size?,  // The number of the recording that it was made from. An original has none.
   retellings: Size,  // How many steps it is from an original.
   is_outdated: Bool = false,  // It was corrected or retracted, or descends from one that was.
-  // Read this with `turn`. It's none if it was saved before there was a line.
-  in_line: Size? = none,
+  // Read this with `place_in_line`. It's none if it was saved before there was a line.
+  saved_place: Size? = none,
 }
 
-// Where the recording `number` stands in its tip's line, which settles ties. The front is lowest.
-pub fn Recording.turn(self, number: Int) -> Int { @in_line else number }
+pub Recording is store.Row { saved_place as "in_line" }
 
-// A turn that's behind all of these recordings.
+// Where the recording `number` stands in its tip's line, which settles ties. The front is lowest.
+pub fn Recording.place_in_line(self, number: Int) -> Int { @saved_place else number }
+
+// A place that's behind all of these recordings.
 fn back_of_line(recordings: [Recording]) -> Size {
   claim is_behind_all(result, recordings)
 
   var back = 0
-  for number, recording in recordings { back = max(back, recording.turn(number) + 1) }
+  for number, recording in recordings { back = max(back, recording.place_in_line(number) + 1) }
   Size(back)
 }
 
-pub fn is_behind_all(turn: Int, recordings: [Recording]) -> Bool {
-  every number, recording in recordings { recording.turn(number) < turn }
+pub fn is_behind_all(place: Int, recordings: [Recording]) -> Bool {
+  every number, recording in recordings { recording.place_in_line(number) < place }
 }
 
 pub fn Recording.is_playable(self) -> Bool { not @is_outdated and @note is not none }
@@ -84,12 +86,12 @@ const max_retellings = 1_000
 const max_retellings_per_member = 100
 
 pub fn Tip.new(upload: Upload) -> Tip {
-  claim result.recordings.size == 1 and holds(result.recordings[0], upload, none)
+  claim result.recordings.size == 1 and matches_upload(result.recordings[0], upload, none)
 
-  Tip { recordings: [upload.as_recording(source: none, retellings: 0, turn: 0)] }
+  Tip { recordings: [upload.as_recording(source: none, retellings: 0, place: 0)] }
 }
 
-spec fn holds(recording: Recording, upload: Upload, source: Size?) -> Bool {
+spec fn matches_upload(recording: Recording, upload: Upload, source: Size?) -> Bool {
   recording.by == upload.by
     and recording.variety == upload.variety
     and recording.note == upload.note
@@ -97,7 +99,7 @@ spec fn holds(recording: Recording, upload: Upload, source: Size?) -> Bool {
     and not recording.is_outdated
 }
 
-fn Upload.as_recording(self, source: Size?, retellings: Size, turn: Size) -> Recording {
+fn Upload.as_recording(self, source: Size?, retellings: Size, place: Size) -> Recording {
   Recording {
     by: @by,
     variety: @variety,
@@ -105,7 +107,7 @@ fn Upload.as_recording(self, source: Size?, retellings: Size, turn: Size) -> Rec
     note: @note,
     source,
     retellings,
-    in_line: turn,
+    saved_place: place,
   }
 }
 
@@ -142,8 +144,8 @@ pub fn Tip.retell(edit self, source: Int, upload: Upload) -> Size {
     result == (old @recordings).size
       and @recordings.size == result + 1
       and identical(@recordings[..result], old @recordings)
-      and holds(@recordings[result], upload, Size.of(source))
-      and is_behind_all(@recordings[result].turn(result), old @recordings)
+      and matches_upload(@recordings[result], upload, Size.of(source))
+      and is_behind_all(@recordings[result].place_in_line(result), old @recordings)
   }
 
   if @refusal_to_retell(source, upload.by) is some(refusal) { fail refusal }
@@ -177,7 +179,7 @@ pub fn Tip.refusal_to_correct(self, number: Int, member: Str) -> Refusal? {
   if has_room { none } else { :full }
 }
 
-// Adds a recording that takes the place of `number` in its chain, and returns the new one's number.
+// Adds a recording that replaces `number` in its chain, and returns the new one's number.
 pub fn Tip.correct(edit self, number: Int, upload: Upload) -> Size {
   spec before = old @recordings
   claim fails == ((old self).refusal_to_correct(number, upload.by) is not none)
@@ -186,16 +188,16 @@ pub fn Tip.correct(edit self, number: Int, upload: Upload) -> Size {
     before[number].by == upload.by
       and result == before.size
       and @recordings.size == result + 1
-      and holds(@recordings[result], upload, before[number].source)
+      and matches_upload(@recordings[result], upload, before[number].source)
   }
 
-  // It also takes its place in line, if that has the same variety and still has its audio.
+  // It takes the old one's place in line, if that has the same variety and still has its audio.
   claim if succeeds {
-    turn = @recordings[result].turn(result)
+    place = @recordings[result].place_in_line(result)
     if before[number].variety == upload.variety and before[number].note is not none {
-      turn == before[number].turn(number)
+      place == before[number].place_in_line(number)
     } else {
-      is_behind_all(turn, before)
+      is_behind_all(place, before)
     }
   }
 
@@ -208,15 +210,20 @@ pub fn Tip.correct(edit self, number: Int, upload: Upload) -> Size {
 
   if @refusal_to_correct(number, upload.by) is some(refusal) { fail refusal }
   replaced = @recordings[number]
-  keeps_turn = replaced.variety == upload.variety and replaced.note is not none
-  turn = if keeps_turn { Size(replaced.turn(number)) } else { back_of_line(@recordings) }
-  replacement = upload.as_recording(replaced.source, replaced.retellings, turn)
+  takes_its_place = replaced.variety == upload.variety and replaced.note is not none
+  place = if takes_its_place {
+    Size(replaced.place_in_line(number))
+  } else {
+    back_of_line(@recordings)
+  }
+
+  replacement = upload.as_recording(replaced.source, replaced.retellings, place)
   mark_outdated(edit @recordings, number)
   @recordings.push(replacement)
   @recordings.size - 1
 }
 
-// Takes back what the recording `number` said, with nothing in its place. Returns whether that
+// Takes back what the recording `number` said, with nothing to replace it. Returns whether that
 // changed anything.
 pub fn Tip.retract(edit self, number: Int, member: Str) -> Bool {
   spec before = old @recordings
@@ -313,7 +320,7 @@ pub fn Tip.relabel(edit self, number: Int, member: Str, label: Label) {
   if label.title is some(title) { note.title = title }
   @recordings[number].note = note
   if label.variety is some(variety) and variety != @recordings[number].variety {
-    @recordings[number].in_line = back
+    @recordings[number].saved_place = back
     @recordings[number].variety = variety
   }
 }
@@ -323,7 +330,7 @@ spec fn after_relabelling(recording: Recording, label: Label, back: Size) -> Rec
   Recording {
     ..recording,
     variety,
-    in_line: if variety == recording.variety { recording.in_line } else { back },
+    saved_place: if variety == recording.variety { recording.saved_place } else { back },
     note: recording.note.map(note => VoiceNote { ..note, title: label.title else note.title }),
   }
 }

@@ -29,10 +29,11 @@ test "a speaker can correct a tip 99 times" {
 test "recordings that were saved before there was a line stand in the order of their numbers" {
   var tip = Tip(spoken("ana", "quz"))
   for _ in 0..3 { _ = tip.retell(0, spoken("beto", "es")) }
-  tip = Tip { recordings: tip.recordings.map(each => Recording { ..each, in_line: none }) }
+  tip = Tip { recordings: tip.recordings.map(each => Recording { ..each, saved_place: none }) }
 
   _ = tip.correct(2, spoken("beto", "es"))
   tip.relabel(1, "beto", Label { variety: "ayr" })
   _ = tip.retell(0, spoken("dani", "es"))
-  expect List.filled_by(6, number => tip.recordings[number].turn(number)) == [0, 4, 2, 3, 2, 5]
+  expect List.filled_by(6, number => tip.recordings[number].place_in_line(number))
+    == [0, 4, 2, 3, 2, 5]
 }

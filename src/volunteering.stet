@@ -16,7 +16,7 @@ pub fn add_routes(edit router: http.Router<Text>) {
   )
 }
 
-data Wanted is http.Query { limit: PageSize = 20 }
+data SuggestionsQuery is http.Query { limit: PageSize = 20 }
 
 data SuggestionView {
   source: RecordingView,
@@ -28,9 +28,13 @@ data SuggestionView {
 
 data Suggestions is Json { suggestions: List<SuggestionView> }
 
-fn list_suggestions(caller: SignedIn<Text>, request: Request, wanted: Wanted) -> Suggestions {
+fn list_suggestions(
+  caller: SignedIn<Text>,
+  request: Request,
+  query: SuggestionsQuery,
+) -> Suggestions {
   now = Clock.now()
-  database.read(request, state => suggestions_for(state, caller.id, wanted.limit, now))
+  database.read(request, state => suggestions_for(state, caller.id, query.limit, now))
 }
 
 fn suggestions_for(state: State, member: Str, limit: PageSize, now: Moment) -> Suggestions {

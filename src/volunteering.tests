@@ -6,7 +6,7 @@ import ./tip { Tip }
 fn variety(number: Int) -> Variety { "v{number}" }
 
 // Beto volunteers in v0 to v19, and each of those has a listener who understands nothing else.
-fn village() -> State {
+fn with_twenty_listeners() -> State {
   var state = State {}
   state.profiles.put("beto", volunteer(List.filled_by(20, number => variety(number))))
   for number in 0..20 {
@@ -26,7 +26,7 @@ fn asked_within(state: State, limit: PageSize, memory: Int) -> List<Suggestion> 
 
 test "a volunteer of 20 varieties gets a suggestion from 150,000 tips, in a request's memory" {
   set_time_limit(120s)
-  var state = village()
+  var state = with_twenty_listeners()
   tip = Tip(spoken("ana", "v0"))
   for number in 0..150_000 { state.tips.put(number.zero_pad(32), tip) }
   expect asked_within(state, 1, 256 << 20).map(each => (each.tip, each.variety))
@@ -49,7 +49,7 @@ fn add_tips(edit state: State, count: Int, width: Int, pool: [Variety]) {
 test "suggestions take an eighth of a request's memory, however many tips and varieties there are" {
   set_time_limit(120s)
   (count, width) = each((30_000, 0), (12_000, 3), (2_000, 20), (600, 99))
-  var state = village()
+  var state = with_twenty_listeners()
   pool = List.filled_by(100, number => Variety("w{number.zero_pad(34)}"))
   for at, some_of in pool.chunks(20) { state.profiles.put("neighbor {at}", listener(copy some_of)) }
   add_tips(edit state, count, width, pool)

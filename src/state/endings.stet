@@ -149,7 +149,8 @@ pub proof fn ended_stays_ended(
 }
 
 proof fn counts_only_grow(was: [Recording], now: [Recording], member: Str) {
-  require was.size <= now.size, every number, earlier in was { keeps_place(earlier, now[number]) }
+  require was.size <= now.size,
+    every number, earlier in was { stays_in_chain(earlier, now[number]) }
   claim was.count(each => each.source is not none) <= now.count(each => each.source is not none)
   claim was.count(each => each.source is not none and each.by == member)
     <= now.count(each => each.source is not none and each.by == member)

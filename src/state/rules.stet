@@ -16,7 +16,8 @@ pub State is saved_state.Stored {
     proved require kept_own_profile
 
     chains_stay = tips.all_changes(before.tips, (_, was, now) => keeps_chains(was, now))
-    kept_chains_stay = tx.keeps_rule("a recording keeps its place, and stays outdated", chains_stay)
+    kept_chains_stay =
+      tx.keeps_rule("a recording stays in its chain, and stays outdated", chains_stay)
     proved require kept_chains_stay
 
     line_stays = tips.all_changes(before.tips, (_, was, now) => keeps_line(was, now))
@@ -78,31 +79,31 @@ pub State is saved_state.Stored {
 fn keeps_chains(was: Tip?, now: Tip?) -> Bool {
   (some(before), some(after)) = (was, now) else return true
   before.recordings.size <= after.recordings.size and every number, earlier in before.recordings {
-    keeps_place(earlier, after.recordings[number])
+    stays_in_chain(earlier, after.recordings[number])
   }
 }
 
-fn keeps_place(was: Recording, now: Recording) -> Bool {
+fn stays_in_chain(was: Recording, now: Recording) -> Bool {
   now.by == was.by
     and now.made == was.made
     and now.source == was.source
     and (now.is_outdated or not was.is_outdated)
 }
 
-// A recording keeps its turn for as long as it keeps its variety. Otherwise it joins the back, as a
-// new one does unless it's a correction that takes over a turn.
+// A recording keeps its place in line while it keeps its variety. Otherwise it joins the back, as
+// a new one does unless it's a correction that takes over a place.
 fn keeps_line(was: Tip?, now: Tip?) -> Bool {
   (some(before), some(after)) = (was, now) else return true
   every number, later in after.recordings {
-    turn = later.turn(number)
+    place = later.place_in_line(number)
     match before.recordings.get(number) {
       some(earlier) => if earlier.variety == later.variety {
-        turn == earlier.turn(number)
+        place == earlier.place_in_line(number)
       } else {
-        is_behind_all(turn, before.recordings)
+        is_behind_all(place, before.recordings)
       }
-      none => is_behind_all(turn, before.recordings) or any at, replaced in before.recordings {
-        replaced.turn(at) == turn
+      none => is_behind_all(place, before.recordings) or any at, replaced in before.recordings {
+        replaced.place_in_line(at) == place
           and may_hand_over(replaced, later)
           and after.recordings.get(at)?.is_outdated == true
       }

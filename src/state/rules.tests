@@ -34,7 +34,7 @@ fn may_replace(member: Str, was: Tip?, now: Tip?) -> Bool {
   })
 }
 
-test "a recording keeps its place" {
+test "a recording stays in its chain" {
   expect not may_replace("beto", retold_tip(), Tip(spoken("ana", "quz")))
 
   redated = Tip(Upload { ..spoken("ana", "quz"), made: Moment.epoch() + 1h })
@@ -100,7 +100,7 @@ test "no recording jumps the line" {
   for variety in ["quy", "es"] { there_and_back.relabel(1, "beto", Label { variety }) }
   expect not may_replace("beto", was, there_and_back)
 
-  // A correction takes no turn from a recording that was withdrawn.
+  // A correction takes no place from a recording that was withdrawn.
   var withdrawn = retold_tip(), corrected = retold_tip()
   _ = corrected.correct(1, spoken("beto", "es"))
   withdrawn.withdraw(1, "beto")
