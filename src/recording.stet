@@ -49,18 +49,14 @@ fn retell(
   number: Int,
   details: Details,
 ) {
-  receive(
+  add_to_tip(
     caller,
     edit out,
     request,
+    id,
     details,
-    (state, member) => state.tip(id).refusal_to_retell(number, member),
-    (state, _, upload) => {
-      var retold = state.tip(id)
-      added = retold.retell(number, upload) catch reason { fail views.refusal(reason) }
-      state.tips.put(id, retold)
-      created(state, id, added)
-    },
+    (tip, member) => tip.refusal_to_retell(number, member),
+    (tip, upload) => tip.retell(number, upload),
   )
 }
 
@@ -72,18 +68,14 @@ fn correct(
   number: Int,
   details: Details,
 ) {
-  receive(
+  add_to_tip(
     caller,
     edit out,
     request,
+    id,
     details,
-    (state, member) => state.tip(id).refusal_to_correct(number, member),
-    (state, _, upload) => {
-      var corrected = state.tip(id)
-      added = corrected.correct(number, upload) catch reason { fail views.refusal(reason) }
-      state.tips.put(id, corrected)
-      created(state, id, added)
-    },
+    (tip, member) => tip.refusal_to_correct(number, member),
+    (tip, upload) => tip.correct(number, upload),
   )
 }
 
@@ -123,6 +115,31 @@ fn withdraw(caller: SignedIn<Text>, request: Request, id: Str, number: Int) -> R
     state.keep_unless_silent(id, edited)
     http.empty(204)
   })
+}
+
+// Receives another recording of a tip. `add` puts it in the tip, and returns its number.
+inline fn add_to_tip(
+  caller: SignedIn<Text>,
+  edit out: http.Stream,
+  request: Request,
+  id: Str,
+  details: Details,
+  refusal_for: pure fn(Tip, Str) -> Refusal?,
+  add: pure fn(edit Tip, Upload) -> Size fails Refusal,
+) {
+  receive(
+    caller,
+    edit out,
+    request,
+    details,
+    (state, member) => refusal_for(state.tip(id), member),
+    (state, _, upload) => {
+      var edited = state.tip(id)
+      added = add(edit edited, upload) catch reason { fail views.refusal(reason) }
+      state.tips.put(id, edited)
+      created(state, id, added)
+    },
+  )
 }
 
 // Stores the request's audio, and passes it to `save`. `refusal_for` is asked before the audio is
