@@ -98,7 +98,7 @@ pub fn Planner.suggest(
 
   source = closest(tip, listed) else return []
   retellings = tip.recordings[source].retellings + 1
-  told = told_in(tip, reserved, @audience.varieties)
+  told = sorted_among(told_in(tip, reserved), @audience.varieties)
   prove every variety: Variety {
     told.has(variety) == (is_listed(members, variety) and covered(tip, reserved).has(variety))
   }
@@ -165,27 +165,31 @@ fn Planner.reach(edit self, told: List<Variety>, variety: Variety) -> Reach {
   reach
 }
 
-// Those of `among` in which a tip can be heard now, or is reserved. They're sorted, so more tips
-// share a count.
-fn told_in(tip: Tip, reserved: [Variety], among: Set<Variety>) -> List<Variety> {
-  claim every variety: Variety {
-    result.has(variety)
-      == (among.has(variety)
-        and (reserved.has(variety)
-          or any recording in tip.recordings { can_follow([variety], recording) }))
-  }
+// The varieties in which a tip can be heard now, or is reserved. They may repeat.
+pub fn told_in(tip: Tip, reserved: [Variety]) -> List<read Variety> {
+  claim every variety: Variety { result.has(variety) == covered(tip, reserved).has(variety) }
 
-  var told = List<Variety>()
+  var told = List<read Variety>()
   for recording in tip.recordings {
-    if recording.is_playable() and among.has(recording.variety) {
-      told.push_unique(recording.variety)
-    }
+    if recording.is_playable() { told.push(recording.variety) }
   }
 
-  for variety in reserved {
-    if among.has(variety) { told.push(variety) }
-  }
-
-  told.sort()
+  for variety in reserved { told.push(variety) }
   told
+}
+
+// Those of `told` that are in `among`. They're sorted and don't repeat, so more tips share a count.
+fn sorted_among(told: [read Variety], among: Set<Variety>) -> List<Variety> {
+  claim every variety: Variety {
+    result.has(variety) == (among.has(variety) and told.has(variety))
+  }
+
+  var sorted = List<Variety>()
+  for variety in told {
+    if not among.has(variety) { continue }
+    at = sorted.partition_point(each => each < variety)
+    if at == sorted.size or sorted[at] != variety { sorted.insert(at, variety) }
+  }
+
+  sorted
 }

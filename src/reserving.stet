@@ -7,7 +7,7 @@ import server/saved_state { ChangeTime, Tx }
 import server/verbs { Verbs }
 import ./audience { is_reached_directly }
 import ./closest { closest, is_closest }
-import ./planner { covered, is_needed }
+import ./planner { covered, is_needed, told_in }
 import ./profile { Profile, Variety }
 import ./reservation { Reservation }
 import ./state { database, State, Work }
@@ -114,18 +114,7 @@ fn has_new_listener(state: State, tip: Tip, reserved: [Variety], variety: Variet
     is_reached_directly(member, covered(tip, reserved), variety)
   }
 
-  var told = Set.of(reserved)
-  for at, recording in tip.recordings {
-    invariant every each: Variety {
-      told.has(each)
-        == (reserved.has(each) or any earlier in tip.recordings[..at] {
-          earlier.is_playable() and earlier.variety == each
-        })
-    }
-
-    if recording.is_playable() { told.add(recording.variety) }
-  }
-
+  told = Set.of(told_in(tip, reserved))
   prove every each: Variety { told.has(each) == covered(tip, reserved).has(each) }
   for row in state.profiles.all() {
     invariant every id: Text {
