@@ -1,4 +1,4 @@
-// Fills the built server's memory, and then retracts tips. Its 50,000 uploads can take minutes.
+// Fills the built server's memory, and then retracts tips. Its 43,000 uploads can take minutes.
 // After `stet build`, run it from the project's top:
 //
 //     PROGRAM=$PWD/tmp/main DATA=$(mktemp -d) URL=http://127.0.0.1:8080 stet run slow/full.stet
@@ -6,27 +6,12 @@ import exec
 import json
 import settings
 import web
-import ../test/built { Recording, join, start, upload }
-
-// Shares tips until the server has no room for another, and returns their ids.
-fn fill(speaker: web.Client) -> List<Text> {
-  request = web.Request { method: "POST", body: :bytes("audio/ogg", "a") }
-  var tips = List<Text>()
-  loop {
-    sent = speaker.send("/tips?variety=quz&title={"ñ".repeat(120)}", request)
-    :response(response) = sent else panic("an upload got no response")
-    if response.status != 201 {
-      if not response.body.contains(`"error":"memory"`) { panic("memory isn't what ran out") }
-      return tips
-    }
-
-    tips.push(json.decode<Recording>(response.body).tip)
-  }
-}
+import ../test/built { Recording, join, start_within, upload }
+import ../test/crowded { fill, longest_title }
 
 fn main() {
   url = settings.url("URL") else panic("URL isn't set")
-  server = start([exec.EnvVar { name: "STET_MEMORY", value: "64M" }])
+  server = start_within("64M")
   speaker = join(url, "ana", ["quz"])
 
   // A request gets so little of a full 64 MB that a much longer chain can't be withdrawn either.
@@ -35,8 +20,10 @@ fn main() {
     _ = upload(speaker, "/tips/{retold}/recordings/{source}/retellings?variety=es", "a")
   }
 
-  shared = fill(speaker)
-  for tip in [retold] + shared.first_items(100) {
+  shared =
+    List.filled_by(100, _ => upload(speaker, "/tips?variety=quz&title={longest_title}", "a").tip)
+  fill(speaker)
+  for tip in [retold] + shared {
     reply = speaker.request("/tips/{tip}/recordings/0/retraction", web.Request { method: "POST" })
     if not json.decode<Recording>(reply.body).outdated { panic("a retracted tip is current") }
   }

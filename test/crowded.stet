@@ -1,4 +1,4 @@
-// What the scripts about leaving share: tips with many retellings, on a server with little memory.
+// What several scripts share: tips with many retellings, on a server with little memory.
 import json { Json }
 import tasks
 import web
@@ -78,13 +78,20 @@ pub data Village {
   work: Text,
 }
 
-// Her second tip gets `longest` retellings, and each of the last 19 gets `usual`.
-pub fn village(url: Url, longest: Int, usual: Int, title: Str) -> Village {
+// Her second tip gets `longest` retellings, and each of the last 19 gets `usual`. They all have
+// `title`, unless the second tip's are given another.
+pub fn village(
+  url: Url,
+  longest: Int,
+  usual: Int,
+  title: Str,
+  title_in_longest: Str? = none,
+) -> Village {
   (ana, dani) = (join(url, "ana", ["quz", "ayr"]), join(url, "dani", ["quz", "ayr"]))
   _ = join(url, "eva", ["ayr"], volunteer: false)
   crowd = join_crowd(url)
   tips = List.filled_by(21, _ => share(ana))
-  retell(crowd, tips[1], longest, title)
+  retell(crowd, tips[1], longest, title_in_longest else title)
   for tip in tips[2..] { retell(crowd, tip, usual, title) }
   work = share(crowd[0])
   if reserve(ana, work) != 201 { panic("Ana couldn't reserve") }
