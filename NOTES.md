@@ -50,7 +50,7 @@
 - A request that repeats an `Idempotency-Key` gets the first reply, and changes nothing. So it doesn't
   undo a later label, or bring back a reservation that has ended. A retraction ignores the key.
 
-### Correcting, retracting and withdrawing
+### Changing a recording
 - A volunteer may correct their own retelling, and the correction keeps its source.
 - An outdated recording can't be retold or corrected (409), even if the upload began before it was
   outdated. The one exception is that a speaker may correct their latest original after retracting
@@ -59,12 +59,23 @@
 - A tip with no audio left is removed, so it can then only be shared anew. Withdrawing its last audio
   makes a correction that's still uploading get 404.
 - Once a speaker has left, or lost their password, which can't be reset, nobody can retract their tip.
-- A recording's old label isn't kept.
+- A label's field that's left out or null stays as it was, and `"title": ""` empties the title. Both
+  fields have an upload's limits, and the old label isn't kept.
+- A bad label gets 400. Otherwise the first of these that applies is the answer: 404, 403 `not_yours`,
+  409 `outdated`, 409 `withdrawn`.
+
+### The line
+- A new recording joins the back of its tip's line. So does one whose variety is changed, even back to
+  what it was.
+- A correction takes the place of the recording that it replaces, if that has the same variety and
+  still has its audio. Any other correction joins the back.
+- Nothing else moves a recording. Those saved before there was a line stand in order of number.
 
 ### Playing
 - A download that has begun outlasts a retraction.
-- A request for several ranges, or with an `If-Range` that isn't the recording's ETag, gets the whole
-  recording.
+- A single `Range` gets 206, or 416 if it starts past the end. A request for several ranges, or with an
+  `If-Range` that isn't the recording's ETag, gets the whole recording.
+- `…/closest/audio` can change between two requests, so it ignores a `Range` that has no `If-Range`.
 - At a recording's own link, the reply to a `Range` with no `If-Range` has a download's headers. No
   cache keeps it, and it can't run as a page. So has the reply to an `If-Range` that's sent twice or
   isn't UTF-8.
@@ -81,9 +92,16 @@
   reserved, several volunteers may be asked for it.
 
 ### Reservations
+- A request to reserve gets 400 for a bad query. Otherwise the first of these that applies is the answer:
+  1. 403 `not_volunteer`.
+  2. The 404 or 409 that your retelling of that source would get.
+  3. 200 with your reservation, unchanged, if you already hold that tip and variety.
+  4. 409 `reserved`, if someone else does.
+  5. 409 `not_suggested`, unless it would be in your suggestions, however far down.
+  6. 409 `too_many_reservations`, if you hold ten.
+- Reservations that lapse together are listed by the older tip, and then by variety.
 - A reservation is never a source. It keeps its own source, even if a closer one appears.
-- A reservation ends in just these ways, even if nobody needs the retelling any more. Its holder may
-  then reserve again.
+- A reservation ends in just these ways, even if nobody needs the retelling any more.
   - Its time is up. The time runs while the server is stopped.
   - Its holder gives it up, leaves, stops volunteering, or no longer lists both varieties.
   - Anyone adds a recording in its variety to the tip, or relabels one into it, however old.
@@ -92,5 +110,5 @@
 - So uploading in a reserved variety, and then withdrawing, frees the work for someone else.
 - A reservation that outlived a relabelling under an earlier build stays until it lapses or ends
   another way.
-- Asking again doesn't extend a reservation, but its holder may give it up and reserve it anew, as
-  often as they like. So enough accounts can keep work out of everyone's suggestions.
+- A volunteer may reserve the same work again after an ending, as often as they like. So enough
+  accounts can keep work out of everyone's suggestions.
