@@ -162,6 +162,9 @@ the audio in memory. A restart with a larger value makes room. Until then:
 - A leaver's recordings stay in any tip that it has no room to change. It tries again every ten
   seconds, and logs how many tips are waiting. They hold up nothing else.
 
+A small server can also run short for a moment before it's full. An upload then gets 503, or 500
+`unsure` if it may have been saved, and can be retried with its `Idempotency-Key`.
+
 Suggestions look at every tip, so they slow down as tips and mixes of varieties are added, and one
 account can add many of both. With 3,000 members, a volunteer of 20 varieties waited 0.1 s for 80,000
 ordinary tips, and 1.6 s for 22,000 that were each told in a different four varieties. A request is

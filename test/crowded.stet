@@ -22,6 +22,14 @@ pub fn retell(crowd: [web.Client], tip: Str, count: Int, title: Str) {
   for made in 0..count { _ = upload(crowd[made / 100], path, "0123456789") }
 }
 
+// So small a server can be short of memory for a moment before it's full, as when it compacts its
+// journal. An upload that's stopped once it has begun to save gets 500, and any other gets 503.
+fn is_briefly_short(response: web.Response) -> Bool {
+  response.status == 503
+    or (response.status == 500
+      and response.body.contains(`"error":"unsure","message":"the service is low on memory`))
+}
+
 // Shares tips until the server has no room for another.
 pub fn fill(speaker: web.Client) {
   request = web.Request { method: "POST", body: :bytes("audio/ogg", "0123456789") }
@@ -31,8 +39,7 @@ pub fn fill(speaker: web.Client) {
     :response(response) = sent else panic("an upload got no response")
     if response.status == 201 { continue }
 
-    // So small a server can be short of memory for a moment before it's full.
-    if response.status == 503 and Clock.monotonic() - began < 5m { continue }
+    if is_briefly_short(response) and Clock.monotonic() - began < 5m { continue }
     if not response.body.contains(`"error":"memory"`) { panic("memory isn't what ran out") }
     return
   }
